@@ -1,0 +1,81 @@
+// What a keyboard types. Source layouts and reduced ones share this model.
+
+// The names of the modifiers that are held down, in alphabetical order.
+pub type Layer = List<Text>
+
+pub const plain: Layer = []
+pub const shifted: Layer = ["shift"]
+
+// One press of a key, which is named for its position and not for what it types.
+pub data Stroke { layer: Layer, key: Text }
+
+// What a stroke stands for. A dead key types nothing, and waits for more strokes.
+pub type Symbol = character(Char) | dead(Text)
+
+// A dead key, and the symbols that follow it to make one character.
+pub type Chain = List<Symbol> where it.size >= 2 and it[0] is :dead(_)
+
+pub type Keymap {
+  pub readonly keys: Map<Stroke, Symbol>,
+  pub readonly chains: Map<List<Symbol>, Char>,
+  unfinished: Set<List<Symbol>>,  // Every proper beginning of a chain.
+}
+  claim every chain, _ in @chains { chain.size >= 2 and chain[0] is :dead(_) }
+  claim every chain, _ in @chains { not @unfinished.has(chain) }
+  claim every chain, _ in @chains {
+    every size in 1..chain.size { @unfinished.has(chain[..size]) }
+  }
+
+pub fn Keymap.new(take keys: Map<Stroke, Symbol>) -> Keymap {
+  Keymap { keys, chains: Map(), unfinished: Set() }
+}
+
+// Returns the character that appears at the last of these strokes, if nothing appears before it.
+pub fn Keymap.typed(self, strokes: [Stroke]) -> Char? {
+  claim result == @meaning(strokes)
+
+  if not strokes.all(stroke => @keys.has(stroke)) { return none }
+  symbols = strokes.map(stroke => @keys[stroke])
+  if symbols is [:character(character)] { character } else { @chains.get(symbols) }
+}
+
+// What claims mean by typing a sequence.
+pub spec fn Keymap.meaning(self, strokes: [Stroke]) -> Char? {
+  if any stroke in strokes { not @keys.has(stroke) } { return none }
+  if strokes.size == 1 and @keys[strokes[0]] is :character(character) { return character }
+  @chains.get(strokes.map(stroke => @keys[stroke]))
+}
+
+pub fn Keymap.add_key(edit self, stroke: Stroke, symbol: Symbol) {
+  require not @keys.has(stroke)
+
+  @keys[stroke] = symbol
+}
+
+// A chain is free unless it equals, begins or continues one that's already here.
+pub fn Keymap.is_free(self, chain: [Symbol]) -> Bool {
+  if @chains.has(chain) or @unfinished.has(chain) { return false }
+  for size in 2..chain.size {
+    if @chains.has(chain[..size]) { return false }
+  }
+
+  true
+}
+
+pub fn Keymap.add_chain(edit self, chain: Chain, character: Char) {
+  require @is_free(chain)
+  claim identical(@keys, old @keys)
+  claim @chains.get(chain) == character
+  claim every other: List<Symbol> {
+    other == chain or @chains.get(other) == (old @chains).get(other)
+  }
+
+  for size in 1..chain.size { @unfinished.add(chain[..size]) }
+  @chains[chain] = character
+}
+
+// Once a sequence has typed a character, no longer sequence begins with it.
+pub proof fn has_one_result(keymap: Keymap, strokes: [Stroke], size: Int) {
+  require 0 <= size < strokes.size
+  claim keymap.meaning(strokes[..size]) is none or keymap.meaning(strokes) is none
+}
