@@ -1,0 +1,86 @@
+// One layout file as it's written, before anything is inherited.
+import ./keymap { Chain, Layer, Stroke, Symbol }
+import ./notation { mistake }
+
+// A stroke or a chain that maps to none takes away an inherited one.
+pub data LayoutFile {
+  parents: List<Text> = [],
+  is_partial: Bool = false,  // It's only there to be inherited, and isn't ported.
+  keys: Map<Stroke, Symbol?> = Map(),
+  chains: Map<Chain, Char?> = Map(),
+  required: List<Char> = [],
+  preferred: List<Char> = [],
+}
+
+fn LayoutFile.read_key(edit self, words: [Str], layers: [Layer]) {
+  if words.size < 2 {
+    fail mistake("expected a key's name, and then what it types")
+  }
+
+  key = notation.parse_name(words[0], "key")
+  cells = words[1..]
+  if cells.size > layers.size { fail mistake("the key {key} has more entries than layers") }
+
+  for column, cell in cells {
+    if cell == "--" { continue }
+    stroke = Stroke { layer: layers[column], key }
+    symbol: Symbol? = if cell == "none" { none } else { notation.parse_symbol(cell) }
+    if @keys.get(stroke) is some(earlier) and earlier != symbol {
+      fail mistake("{notation.stroke_text(stroke)} already has another result in this file")
+    }
+
+    @keys[stroke] = symbol
+  }
+}
+
+fn LayoutFile.read_chain(edit self, words: [Str]) {
+  [.., "->", last] = words else fail mistake("expected a chain such as: dead:acute e -> é")
+  symbols = words[..words.size - 2].map(notation.parse_symbol)
+  chain = Chain.of(symbols) else fail mistake("a chain is a dead key and at least one more symbol")
+  character: Char? = if last == "none" { none } else { notation.parse_character(last) }
+  if @chains.get(chain) is some(earlier) and earlier != character {
+    fail mistake("{notation.chain_text(chain)} already has another result in this file")
+  }
+
+  @chains[chain] = character
+}
+
+// Each word is a character, or a range such as a..z.
+fn parse_characters(words: [Str]) -> List<Char> {
+  var characters = List<Char>()
+  for word in words {
+    (start, end) = word.cut_text("..")
+    if start.is_empty() or end == "" { fail mistake("the range {word} needs both of its ends") }
+    first = notation.parse_character(start)
+    last = notation.parse_character(end else start)
+    if last < first { fail mistake("the range {word} runs backward") }
+    for code in Int(first)..=Int(last) {
+      // A range may span the surrogates, which aren't characters.
+      if Char.of(u32(code)) is some(character) { characters.push(character) }
+    }
+  }
+
+  characters
+}
+
+pub fn parse(text: Str) -> LayoutFile {
+  var file = LayoutFile {}
+  var layers: List<Layer> = [keymap.plain, keymap.shifted]
+  notation.each_statement(text, (keyword, words) => {
+    match keyword {
+      "inherit" => for word in words { file.parents.push(word) }
+      "partial" => {
+        if not words.is_empty() { fail mistake("nothing can follow partial") }
+        file.is_partial = true
+      }
+      "layers" => layers = notation.parse_layers(words)
+      "key" => file.read_key(words, layers)
+      "chain" => file.read_chain(words)
+      "require" => file.required.append(parse_characters(words))
+      "prefer" => file.preferred.append(parse_characters(words))
+      else => fail mistake("a line can't begin with '{keyword}'")
+    }
+  })
+
+  file
+}

@@ -1,0 +1,46 @@
+test "a key's entries follow the latest layers line" {
+  file = parse("key 3 3 #\nlayers altgr fn shift+fn\nkey 3 -- none dead:acute")
+  expect file.keys.size == 4
+  expect file.keys[Stroke { layer: [], key: "3" }] == Symbol.character('3')
+  expect file.keys[Stroke { layer: ["shift"], key: "3" }] == Symbol.character('#')
+  expect file.keys[Stroke { layer: ["fn"], key: "3" }] is none
+  expect file.keys[Stroke { layer: ["fn", "shift"], key: "3" }] == Symbol.dead("acute")
+}
+
+test "chains, parents and lists" {
+  file = parse("partial\ninherit a b\nchain dead:x e -> é\nrequire a..c . space\nprefer U+20AC")
+  expect file.is_partial and file.parents == ["a", "b"]
+  expect file.chains.map((chain, _) => notation.chain_text(chain)) == ["dead:x e"]
+  expect file.chains.value_at(0) == 'é'
+  expect file.required == "abc. ".char_list() and file.preferred == ['€']
+}
+
+expect parse("require U+D7FF..U+E000").required == ['\u{d7ff}', '\u{e000}']
+
+fn complaint(text: Str) -> Text {
+  _ = parse(text) catch e { return e.in_file("f") }
+  "accepted"
+}
+
+test "one file can't give a sequence two results" {
+  expect complaint("key a a\nkey a b") == "f:2: a already has another result in this file"
+  expect complaint("layers fn+shift\nkey a x\nlayers shift+fn\nkey a none")
+    == "f:4: fn+shift+a already has another result in this file"
+  expect complaint("chain dead:x e -> é\nchain dead:x U+65 -> è")
+    == "f:2: dead:x e already has another result in this file"
+  expect complaint("key a a\nkey a a A") == "accepted"
+}
+
+test "other mistakes" {
+  expect complaint("key a") == "f:1: expected a key's name, and then what it types"
+  expect complaint("key a a A ä") == "f:1: the key a has more entries than layers"
+  expect complaint("key ; a") == "f:1: ';' can't name a key: use a to z, 0 to 9 and _"
+  expect complaint("chain dead:x e é") == "f:1: expected a chain such as: dead:acute e -> é"
+  expect complaint("chain {each("", "dead:x", "a e")} -> æ")
+    == "f:1: a chain is a dead key and at least one more symbol"
+  expect complaint("require z..a") == "f:1: the range z..a runs backward"
+  expect complaint("require a..") == "f:1: the range a.. needs both of its ends"
+  expect complaint("require abc") == "f:1: 'abc' isn't one character, or a code such as U+00E9"
+  expect complaint("partial no") == "f:1: nothing can follow partial"
+  expect complaint("required a") == "f:1: a line can't begin with 'required'"
+}
