@@ -1,5 +1,5 @@
 // Combines a layout file with its ancestors.
-import ./keymap { Chain, Keymap, Stroke, Symbol }
+import ./keymap { Keymap, Stroke, Symbol }
 import ./layout_file { LayoutFile }
 import ./notation { chain_text, mistake }
 
@@ -34,15 +34,13 @@ fn lineage(files: Map<Text, LayoutFile>, name: Str) -> List<Text> {
   order.keys()
 }
 
-fn overlay<K: Key + Copy, V: Copy>(edit inherited: Map<K, V>, changes: Map<K, V?>) {
-  from changes
-
+fn overlay<K: Key + Copy + Owned, V: Copy + Owned>(edit inherited: Map<K, V>, changes: Map<K, V?>) {
   for key, change in changes {
     if change is some(value) { inherited[key] = value } else { inherited.swap_remove(key) }
   }
 }
 
-fn unambiguous_keymap(take keys: Map<Stroke, Symbol>, chains: Map<Chain, Char>) -> Keymap {
+fn unambiguous_keymap(keys: Map<Stroke, Symbol>, chains: Map<List<Symbol>, Char>) -> Keymap {
   for chain, _ in chains {
     for size in 2..chain.size {
       if chains.has(chain[..size]) {
@@ -53,7 +51,8 @@ fn unambiguous_keymap(take keys: Map<Stroke, Symbol>, chains: Map<Chain, Char>) 
     }
   }
 
-  var combined = Keymap(keys)
+  var combined = Keymap()
+  for stroke, symbol in keys { combined.add_key(stroke, symbol) }
   for chain, character in chains { combined.add_chain(chain, character) }
   combined
 }
@@ -62,7 +61,7 @@ pub fn resolve(files: Map<Text, LayoutFile>, name: Str) -> Layout {
   require files.has(name)
 
   names = lineage(files, name)
-  var keys = Map<Stroke, Symbol>(), chains = Map<Chain, Char>()
+  var keys = Map<Stroke, Symbol>(), chains = Map<List<Symbol>, Char>()
   for ancestor in names {
     overlay(edit keys, files[ancestor].keys)
     overlay(edit chains, files[ancestor].chains)

@@ -19,15 +19,18 @@ pub type Keymap {
   pub readonly keys: Map<Stroke, Symbol>,
   pub readonly chains: Map<List<Symbol>, Char>,
   unfinished: Set<List<Symbol>>,  // Every proper beginning of a chain.
+  easiest: Map<Symbol, Stroke>,   // For each symbol, its stroke with the fewest modifiers.
 }
+  claim every symbol, stroke in @easiest { @keys.get(stroke) == symbol }
+  claim every _, symbol in @keys { @easiest.has(symbol) }
   claim every chain, _ in @chains { chain.size >= 2 and chain[0] is :dead(_) }
   claim every chain, _ in @chains { not @unfinished.has(chain) }
   claim every chain, _ in @chains {
     every size in 1..chain.size { @unfinished.has(chain[..size]) }
   }
 
-pub fn Keymap.new(take keys: Map<Stroke, Symbol>) -> Keymap {
-  Keymap { keys, chains: Map(), unfinished: Set() }
+pub fn Keymap.new() -> Keymap {
+  Keymap { keys: Map(), chains: Map(), unfinished: Set(), easiest: Map() }
 }
 
 // Returns the character that appears at the last of these strokes, if nothing appears before it.
@@ -50,6 +53,8 @@ pub fn Keymap.add_key(edit self, stroke: Stroke, symbol: Symbol) {
   require not @keys.has(stroke)
 
   @keys[stroke] = symbol
+  if @easiest.get(symbol) is some(known) and known.layer.size <= stroke.layer.size { return }
+  @easiest[symbol] = stroke
 }
 
 // A chain is free unless it equals, begins or continues one that's already here.
@@ -72,6 +77,54 @@ pub fn Keymap.add_chain(edit self, chain: Chain, character: Char) {
 
   for size in 1..chain.size { @unfinished.add(chain[..size]) }
   @chains[chain] = character
+}
+
+pub fn Keymap.has_symbol(self, symbol: Symbol) -> Bool { @easiest.has(symbol) }
+
+pub fn Keymap.stroke_for(self, symbol: Symbol) -> read Stroke? { @easiest.get(symbol) }
+
+// Returns none if one of the symbols isn't on any key.
+pub fn Keymap.strokes_for(self, chain: [Symbol]) -> List<Stroke>? {
+  if not chain.all(symbol => @easiest.has(symbol)) { return none }
+  chain.map(symbol => @easiest[symbol])
+}
+
+// Orders sequences by their length, and then by how many modifiers they need.
+pub fn effort(strokes: [Stroke]) -> (Int, Int) {
+  (strokes.size, strokes.sum(stroke => stroke.layer.size))
+}
+
+// Returns every character that can be typed, with the easiest way to type it.
+pub fn Keymap.sequences(self) -> Map<Char, List<Stroke>> {
+  claim every character, strokes in result { @meaning(strokes) == character }
+  claim every strokes: List<Stroke> {
+    if @meaning(strokes) is some(character) { result.has(character) }
+  }
+
+  var found = Map<Char, List<Stroke>>()
+  for symbol, stroke in @easiest {
+    invariant every done, _ in @easiest {
+      if not _rest.has(done) and done is :character(character) { found.has(character) }
+    }
+
+    if symbol is :character(character) { found[character] = [stroke] }
+  }
+
+  for chain, character in @chains {
+    invariant every symbol, _ in @easiest {
+      if symbol is :character(direct) { found.has(direct) }
+    }
+
+    invariant every done, made in @chains {
+      if not _rest.has(done) and done.all(symbol => @easiest.has(symbol)) { found.has(made) }
+    }
+
+    strokes = @strokes_for(chain) else continue
+    if found.get(character) is some(known) and effort(known) <= effort(strokes) { continue }
+    found[character] = strokes
+  }
+
+  found
 }
 
 // Once a sequence has typed a character, no longer sequence begins with it.

@@ -1,7 +1,7 @@
 fn press(keys: Str) -> List<Stroke> { keys.words().map(key => Stroke { layer: plain, key }) }
 
 fn sample() -> Keymap {
-  var keymap = Keymap(Map())
+  var keymap = Keymap()
   keymap.add_key(Stroke { layer: plain, key: "e" }, :character('e'))
   keymap.add_key(Stroke { layer: shifted, key: "e" }, :character('E'))
   keymap.add_key(Stroke { layer: plain, key: "1" }, :dead("acute"))
@@ -31,4 +31,14 @@ test "a chain can't equal, begin or continue another" {
   expect not sample().is_free([:dead("hat"), :dead("acute")])
   expect not sample().is_free([:dead("acute"), :character('e'), :character('e')])
   expect sample().is_free([:dead("hat"), :character('e')])
+}
+
+test "each character that can be typed is listed with its easiest sequence" {
+  var keymap = sample()
+  keymap.add_chain([:dead("unbound"), :character('e')], 'è')
+  keymap.add_key(Stroke { layer: ["altgr", "shift"], key: "4" }, :character('é'))
+  keymap.add_key(Stroke { layer: ["altgr"], key: "5" }, :character('é'))
+  found = keymap.sequences()
+  expect found.keys() == ['e', 'E', 'é', 'ế']
+  expect found['é'] == [Stroke { layer: ["altgr"], key: "5" }] and found['ế'] == press("2 1 e")
 }

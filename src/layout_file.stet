@@ -7,7 +7,7 @@ pub data LayoutFile {
   parents: List<Text> = [],
   is_partial: Bool = false,  // It's only there to be inherited, and isn't ported.
   keys: Map<Stroke, Symbol?> = Map(),
-  chains: Map<Chain, Char?> = Map(),
+  chains: Map<List<Symbol>, Char?> = Map(),
   required: List<Char> = [],
   preferred: List<Char> = [],
 }
