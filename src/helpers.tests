@@ -2,6 +2,7 @@ import ./inheritance { Layout }
 import ./keymap { Stroke }
 import ./layout_file
 import ./notation
+import ./target { Target }
 
 // Reads strokes as the list of changes spells them, such as "altgr+6 e".
 pub fn press(text: Str) -> List<Stroke> {
@@ -15,4 +16,11 @@ pub fn press(text: Str) -> List<Stroke> {
 pub fn resolve_first(files: [(Str, Str)]) -> Layout {
   parsed = Map.of(files, ((name, text)) => ("{name}", layout_file.parse(text)))
   inheritance.resolve(parsed, files[0].0)
+}
+
+pub fn layout_of(text: Str) -> Layout { resolve_first([("sample", text)]) }
+
+// A target with one row of keys, and an altgr layer unless others are given.
+pub fn target_of(keys: Str, strokes: Int, layers: Str = "altgr") -> Target {
+  target.parse("layers plain shift {layers}\nstrokes {strokes}\nrow {keys}")
 }

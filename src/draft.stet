@@ -1,0 +1,111 @@
+// A reduced layout while it's being made. It starts with all that fits, and can only gain things at
+// free places. So the code that chooses those places can't displace anything, whatever it does.
+import ./keymap { Chain, Keymap, Stroke, Symbol }
+import ./target { Target }
+
+spec fn is_possible(target: Target, strokes: [Stroke]) -> Bool {
+  strokes.size <= target.max_strokes and every stroke in strokes {
+    target.keys.has(stroke.key) and target.layers.has(stroke.layer)
+  }
+}
+
+// Every sequence of the source that's possible on the target types what it did before.
+pub spec fn keeps_what_fits(reduced: Keymap, source: Keymap, target: Target) -> Bool {
+  every strokes: List<Stroke> {
+    if is_possible(target, strokes) and source.meaning(strokes) is some(character) {
+      reduced.meaning(strokes) == character
+    }
+  }
+}
+
+pub spec fn stays_within(reduced: Keymap, target: Target) -> Bool {
+  keys_fit = every stroke, symbol in reduced.keys {
+    target.keys.has(stroke.key)
+      and target.layers.has(stroke.layer)
+      and (symbol is :character(_) or target.max_strokes > 1)
+  }
+
+  keys_fit and every chain, _ in reduced.chains { chain.size <= target.max_strokes }
+}
+
+pub type Draft {
+  pub readonly source: read Keymap,
+  pub readonly target: read Target,
+  pub readonly reduced: Keymap,
+}
+  claim keeps_what_fits(@reduced, @source, @target)
+  claim stays_within(@reduced, @target)
+
+fn key_fits(target: Target, stroke: Stroke, symbol: Symbol) -> Bool {
+  target.has_stroke(stroke) and (symbol is :character(_) or target.has_dead_keys())
+}
+
+fn fitting_keys(source: Keymap, target: Target) -> Keymap {
+  claim result.chains.is_empty() and stays_within(result, target)
+  claim every stroke, symbol in source.keys {
+    if key_fits(target, stroke, symbol) { result.keys.get(stroke) == symbol }
+  }
+
+  var kept = Keymap()
+  for stroke, symbol in source.keys {
+    invariant kept.chains.is_empty() and stays_within(kept, target)
+    invariant every done, bound in source.keys {
+      if not _rest.has(done) and key_fits(target, done, bound) { kept.keys.get(done) == bound }
+    }
+
+    if key_fits(target, stroke, symbol) { kept.add_key(stroke, symbol) }
+  }
+
+  kept
+}
+
+fn chain_fits(target: Target, kept: Keymap, chain: [Symbol]) -> Bool {
+  chain.size <= target.max_strokes and chain.all(symbol => kept.has_symbol(symbol))
+}
+
+pub fn Draft.new(source: Keymap, target: Target) -> Draft {
+  claim identical(result.source, source) and identical(result.target, target)
+
+  kept = fitting_keys(source, target)
+  var reduced = copy kept
+  for chain, character in source.chains {
+    invariant identical(reduced.keys, kept.keys) and stays_within(reduced, target)
+    invariant every done, made in source.chains {
+      if not _rest.has(done) and chain_fits(target, kept, done) { reduced.chains.get(done) == made }
+    }
+
+    if chain_fits(target, kept, chain) { reduced.add_chain(chain, character) }
+  }
+
+  Draft { source, target, reduced }
+}
+
+pub fn Draft.add_key(edit self, stroke: Stroke, symbol: Symbol) {
+  require key_fits(@target, stroke, symbol), not @reduced.keys.has(stroke)
+
+  @reduced.add_key(stroke, symbol)
+}
+
+pub fn Draft.can_add_chain(self, chain: [Symbol]) -> Bool {
+  chain.size <= @target.max_strokes and @reduced.is_free(chain)
+}
+
+pub fn Draft.add_chain(edit self, chain: Chain, character: Char) {
+  require @can_add_chain(chain)
+
+  @reduced.add_chain(chain, character)
+}
+
+// A key that the source doesn't use at all isn't offered, since its user's keyboard may lack it.
+pub fn Draft.free_strokes(self) -> List<Stroke> {
+  used_keys = Set.of(@source.keys.map((stroke, _) => stroke.key))
+  var free = List<Stroke>()
+  for layer in @target.layers {
+    for key, _ in @target.keys {
+      stroke = Stroke { layer, key }
+      if used_keys.has(key) and not @reduced.keys.has(stroke) { free.push(stroke) }
+    }
+  }
+
+  free
+}
