@@ -1,0 +1,61 @@
+// Ports one layout, or refuses it.
+import unicode
+import ./draft { Draft, keeps_what_fits, stays_within }
+import ./inheritance { Layout }
+import ./keymap { Keymap, Stroke }
+import ./target { Target }
+
+pub type Refusal =
+  // A plain or shifted letter or digit is on a key that the target lacks.
+  | would_move(Char, Stroke)
+  | not_in_source(List<Char>)  // Even the source can't type these required characters.
+  | no_room(List<Char>)        // No place was left for these required characters.
+
+fn is_anchored(character: Char, stroke: Stroke) -> Bool {
+  (stroke.layer == keymap.plain or stroke.layer == keymap.shifted)
+    and (unicode.is_letter(character) or unicode.is_digit(character))
+}
+
+fn untypable(characters: [Char], keymap: Keymap) -> List<Char> {
+  sequences = keymap.sequences()
+  characters.filter(character => not sequences.has(character))
+}
+
+pub fn reduce(layout: Layout, target: Target) -> Keymap {
+  claim if succeeds { keeps_what_fits(result, layout.keymap, target) }
+  claim if succeeds { stays_within(result, target) }
+
+  // Plain and shifted letters and digits never move.
+  claim if succeeds {
+    every stroke, symbol in layout.keymap.keys {
+      if (stroke.layer.is_empty() or stroke.layer == ["shift"])
+          and symbol is :character(character)
+          and (unicode.is_letter(character) or unicode.is_digit(character)) {
+        result.meaning([stroke]) == character
+      }
+    }
+  }
+
+  // Every required character can be typed.
+  claim if succeeds {
+    every character in layout.required {
+      any strokes: List<Stroke> { result.meaning(strokes) == character }
+    }
+  }
+
+  for stroke, symbol in layout.keymap.keys {
+    :character(character) = symbol else continue
+    if is_anchored(character, stroke) and not target.has_stroke(stroke) {
+      fail Refusal.would_move(character, stroke)
+    }
+  }
+
+  absent = untypable(layout.required, layout.keymap)
+  if not absent.is_empty() { fail Refusal.not_in_source(absent) }
+
+  draft = Draft(layout.keymap, target)
+
+  unplaced = untypable(layout.required, draft.reduced)
+  if not unplaced.is_empty() { fail Refusal.no_room(unplaced) }
+  draft.reduced
+}
