@@ -9,6 +9,8 @@ pub const shifted: Layer = ["shift"]
 // One press of a key, which is named for its position and not for what it types.
 pub data Stroke { layer: Layer, key: Text }
 
+pub fn Stroke.has_shift(self) -> Bool { @layer.has("shift") }
+
 // What a stroke stands for. A dead key types nothing, and waits for more strokes.
 pub type Symbol = character(Char) | dead(Text)
 

@@ -3,6 +3,7 @@ import unicode
 import ./draft { Draft, keeps_what_fits, stays_within }
 import ./inheritance { Layout }
 import ./keymap { Keymap, Stroke }
+import ./relocation
 import ./target { Target }
 
 pub type Refusal =
@@ -53,7 +54,8 @@ pub fn reduce(layout: Layout, target: Target) -> Keymap {
   absent = untypable(layout.required, layout.keymap)
   if not absent.is_empty() { fail Refusal.not_in_source(absent) }
 
-  draft = Draft(layout.keymap, target)
+  var draft = Draft(layout.keymap, target)
+  relocation.relocate(edit draft, layout.required + layout.preferred)
 
   unplaced = untypable(layout.required, draft.reduced)
   if not unplaced.is_empty() { fail Refusal.no_room(unplaced) }

@@ -1,0 +1,55 @@
+// Chooses the free place where someone is likeliest to look for a character that has moved.
+import unicode
+import ./draft { Draft }
+import ./keymap { Stroke }
+import ./priority { Homeless }
+
+pub data Wish {
+  keys: List<Text> where it.size > 0,  // The best is first.
+  old_stroke: Stroke,
+  is_shifted: Bool,
+  is_small_letter: Bool = false,
+}
+
+fn keys_of(draft: Draft, characters: [Char]) -> List<Text> {
+  characters.filter_map(character => draft.reduced.stroke_for(:character(character))?.key)
+}
+
+pub fn wish_of(draft: Draft, homeless: Homeless) -> Wish {
+  old_stroke = homeless.sequence[0]
+  is_small_letter = unicode.is_lower(homeless.character)
+  Wish {
+    keys: keys_of(draft, homeless.lookalikes) + [old_stroke.key],
+    old_stroke,
+    is_shifted: unicode.is_upper(homeless.character)
+      or (old_stroke.has_shift() and not is_small_letter),
+    is_small_letter,
+  }
+}
+
+fn Wish.rank(self, key: Str) -> Int { @keys.find_where(wished => wished == key) else @keys.size }
+
+// If the target has none of the keys that were wished for, every key is as near as any other.
+fn Wish.distance(self, draft: Draft, key: Str) -> Int {
+  for wished in @keys {
+    if draft.target.distance(wished, key) is some(distance) { return distance }
+  }
+
+  0
+}
+
+// `later` holds the characters that are still waiting, whose keys are left for them if possible.
+pub fn best_stroke(draft: Draft, wish: Wish, later: [Homeless]) -> Stroke? {
+  free = draft.free_strokes()
+  rivals = later.first_items(free.size)
+  var demand = Map<Text, Int>()  // It's higher for a key that's wanted sooner.
+  for turn, rival in reverse rivals { demand[wish_of(draft, rival).keys[0]] = rivals.size - turn }
+
+  free.min_by(stroke => {
+    takes_a_capitals_place = wish.is_small_letter and stroke.has_shift()
+    key_cost =
+      (wish.rank(stroke.key), demand.get(stroke.key) else 0, wish.distance(draft, stroke.key))
+    layer_cost = (stroke.has_shift() != wish.is_shifted, stroke != wish.old_stroke)
+    (takes_a_capitals_place, key_cost, layer_cost)
+  })
+}

@@ -1,0 +1,17 @@
+import ./helpers { layout_of, target_of }
+
+fn order(text: Str, listed: Str) -> List<Char> {
+  source = layout_of(text).keymap
+  target = target_of("a b c", 2)
+  queue(Draft(source, target), listed.char_list()).map(homeless => homeless.character)
+}
+
+const sample = "layers plain fn fn+shift\nkey a a ä Ä\nkey b b ß @\nkey c c a ©"
+
+test "ASCII comes first, then what was easier to type, and a tie goes by code" {
+  expect order(sample, "") == "@ßä©Ä".char_list()
+}
+
+test "listed characters come before those, by where each is first listed" {
+  expect order(sample, "Äa☃äÄ") == "Ää@ß©".char_list()
+}
