@@ -60,7 +60,7 @@ fn fitting_keys(source: Keymap, target: Target) -> Keymap {
 }
 
 fn chain_fits(target: Target, kept: Keymap, chain: [Symbol]) -> Bool {
-  chain.size <= target.max_strokes and chain.all(symbol => kept.has_symbol(symbol))
+  chain.size <= target.max_strokes and kept.has_symbols(chain)
 }
 
 pub fn Draft.new(source: Keymap, target: Target) -> Draft {

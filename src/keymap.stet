@@ -83,11 +83,15 @@ pub fn Keymap.add_chain(edit self, chain: Chain, character: Char) {
 
 pub fn Keymap.has_symbol(self, symbol: Symbol) -> Bool { @easiest.has(symbol) }
 
+pub fn Keymap.has_symbols(self, chain: [Symbol]) -> Bool {
+  chain.all(symbol => @has_symbol(symbol))
+}
+
 pub fn Keymap.stroke_for(self, symbol: Symbol) -> read Stroke? { @easiest.get(symbol) }
 
 // Returns none if one of the symbols isn't on any key.
 pub fn Keymap.strokes_for(self, chain: [Symbol]) -> List<Stroke>? {
-  if not chain.all(symbol => @easiest.has(symbol)) { return none }
+  if not @has_symbols(chain) { return none }
   chain.map(symbol => @easiest[symbol])
 }
 
@@ -118,7 +122,7 @@ pub fn Keymap.sequences(self) -> Map<Char, List<Stroke>> {
     }
 
     invariant every done, made in @chains {
-      if not _rest.has(done) and done.all(symbol => @easiest.has(symbol)) { found.has(made) }
+      if not _rest.has(done) and @has_symbols(done) { found.has(made) }
     }
 
     strokes = @strokes_for(chain) else continue

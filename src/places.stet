@@ -1,8 +1,9 @@
 // Chooses the free place where someone is likeliest to look for a character that has moved.
 import unicode
 import ./draft { Draft }
-import ./keymap { Stroke }
+import ./keymap { Stroke, Symbol }
 import ./priority { Homeless }
+import ./resemblance
 
 pub data Wish {
   keys: List<Text> where it.size > 0,  // The best is first.
@@ -24,6 +25,21 @@ pub fn wish_of(draft: Draft, homeless: Homeless) -> Wish {
     is_shifted: unicode.is_upper(homeless.character)
       or (old_stroke.has_shift() and not is_small_letter),
     is_small_letter,
+  }
+}
+
+// A dead key resembles the accent that it types before a space.
+pub fn wish_of_dead_key(draft: Draft, dead_key: Symbol) -> Wish {
+  old_stroke = draft.source.stroke_for(dead_key) else panic("only the source's dead keys move")
+  lookalikes: List<Char> = match draft.source.chains.get([dead_key, :character(' ')]) {
+    some(accent) => [accent] + resemblance.lookalikes(accent)
+    none => []
+  }
+
+  Wish {
+    keys: keys_of(draft, lookalikes) + [old_stroke.key],
+    old_stroke,
+    is_shifted: old_stroke.has_shift(),
   }
 }
 

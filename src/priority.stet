@@ -1,27 +1,49 @@
 // Which characters need a new place, and which of them choose first.
 import ./draft { Draft }
-import ./keymap { Stroke, effort }
+import ./keymap { Chain, Keymap, Stroke, effort }
 import ./resemblance
 
 // A character that the source can type, but not by any sequence that fits.
 pub data Homeless {
   character: Char,
-  sequence: List<Stroke>,  // The easiest way that the source has to type it.
+  sequence: List<Stroke>,     // The easiest way that the source has to type it.
+  chains: List<Chain>,        // Those of the source's chains that can be typed, and make it.
+  can_follow_dead_key: Bool,  // It had no key of its own, and moving dead keys would bring it back.
   lookalikes: List<Char>,
 }
 
-// A recovery screen is mostly for passwords and commands, so ASCII comes before the rest.
+// A recovery screen is mostly for passwords and commands, so ASCII comes first. Next is whatever
+// can follow a dead key, since a single stroke then brings back many characters.
 fn tier(homeless: Homeless) -> Int {
-  if Int(homeless.character) < 128 { 0 } else { 1 }
+  if Int(homeless.character) < 128 { 0 } else if homeless.can_follow_dead_key { 1 } else { 2 }
+}
+
+fn chains_by_character(source: Keymap) -> Map<Char, List<Chain>> {
+  var found = Map<Char, List<Chain>>()
+  for chain, character in source.chains {
+    if source.has_symbols(chain) { found.get_or_insert(character, []).push(chain) }
+  }
+
+  found
+}
+
+pub fn lacks_only_dead_keys(draft: Draft, chain: Chain) -> Bool {
+  draft.can_add_chain(chain)
+    and chain.all(symbol => symbol is :dead(_) or draft.reduced.has_symbol(symbol))
 }
 
 // `listed` has the required characters and then the preferred ones. They come first, in that order.
 pub fn queue(draft: Draft, listed: [Char]) -> List<Homeless> {
   kept = draft.reduced.sequences()
+  var source_chains = chains_by_character(draft.source)
   var waiting = List<Homeless>()
   for character, sequence in draft.source.sequences() {
     if kept.has(character) { continue }
-    waiting.push(Homeless { character, sequence, lookalikes: resemblance.lookalikes(character) })
+    chains = source_chains.swap_remove(character) else []
+    can_follow_dead_key =
+      sequence.size > 1 and chains.any(chain => lacks_only_dead_keys(draft, chain))
+    lookalikes = resemblance.lookalikes(character)
+    waiting.push(Homeless { character, sequence, chains, can_follow_dead_key, lookalikes })
   }
 
   var ranks = Map<Char, Int>()

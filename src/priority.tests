@@ -15,3 +15,8 @@ test "ASCII comes first, then what was easier to type, and a tie goes by code" {
 test "listed characters come before those, by where each is first listed" {
   expect order(sample, "Äa☃äÄ") == "Ää@ß©".char_list()
 }
+
+test "what can follow a dead key comes after ASCII, and before what needs a stroke of its own" {
+  chains = "key d -- dead:x\nchain dead:x c -> č\nchain dead:x a c -> ć\nchain dead:x ä -> ǟ"
+  expect order("{sample}\n{chains}", "") == "@čßä©Äǟć".char_list()
+}

@@ -1,14 +1,59 @@
 // Gives new places to the characters that don't fit, in order of priority.
 import ./draft { Draft }
+import ./keymap { Chain, Symbol }
 import ./places
-import ./priority
+import ./priority { Homeless }
+
+fn move_dead_key(edit draft: Draft, dead_key: Symbol, later: [Homeless]) {
+  wish = places.wish_of_dead_key(draft, dead_key)
+  stroke = places.best_stroke(draft, wish, later) else panic("the caller counted the free strokes")
+  draft.add_key(stroke, dead_key)
+}
+
+fn missing_symbols(draft: Draft, chain: Chain) -> Set<Symbol> {
+  Set.of(chain.filter(symbol => not draft.reduced.has_symbol(symbol)))
+}
+
+// Moves as few dead keys as it can, and returns false if no chain can be brought back.
+fn place_by_own_chain(edit draft: Draft, homeless: Homeless, later: [Homeless]) -> Bool {
+  usable = homeless.chains.filter(chain => priority.lacks_only_dead_keys(draft, chain))
+  chain = usable.min_by(each => (missing_symbols(draft, each).size, each.size)) else return false
+  dead_keys = missing_symbols(draft, chain)
+  if dead_keys.size > draft.free_strokes().size { return false }
+
+  for dead_key in dead_keys { move_dead_key(edit draft, dead_key, later) }
+  draft.add_chain(chain, homeless.character)
+  true
+}
+
+fn place_on_stroke(edit draft: Draft, homeless: Homeless, later: [Homeless]) -> Bool {
+  stroke = places.best_stroke(draft, places.wish_of(draft, homeless), later) else return false
+  draft.add_key(stroke, :character(homeless.character))
+  true
+}
+
+// Returns false if there's no place left.
+fn place(edit draft: Draft, homeless: Homeless, later: [Homeless]) -> Bool {
+  // A character that had a stroke of its own would rather have one again.
+  if homeless.sequence.size == 1 and place_on_stroke(edit draft, homeless, later) { return true }
+  place_by_own_chain(edit draft, homeless, later) or place_on_stroke(edit draft, homeless, later)
+}
+
+// A dead key that has moved should still do all that it did, even for characters that have another
+// sequence. This comes last, so that it takes no place that a character needed.
+fn restore_chains(edit draft: Draft) {
+  chains = draft.source.chains.filter((chain, _) => draft.reduced.has_symbols(chain))
+  for chain, character in chains {
+    if draft.can_add_chain(chain) { draft.add_chain(chain, character) }
+  }
+}
 
 // `listed` has the required characters and then the preferred ones.
 pub fn relocate(edit draft: Draft, listed: [Char]) {
   waiting = priority.queue(draft, listed)
   for turn, homeless in waiting {
-    wish = places.wish_of(draft, homeless)
-    stroke = places.best_stroke(draft, wish, waiting[turn + 1..]) else break
-    draft.add_key(stroke, :character(homeless.character))
+    if not place(edit draft, homeless, waiting[turn + 1..]) { break }
   }
+
+  restore_chains(edit draft)
 }

@@ -1,4 +1,4 @@
-import ./helpers { layout_of, target_of }
+import ./helpers { layout_of, press, target_of }
 import ./notation
 import ./target { Target }
 
@@ -47,4 +47,26 @@ test "without dead keys, an accent takes its dead key's stroke and a letter gets
 
 test "a sign on a key that the target lacks goes to another key" {
   expect places_of("<", "key a a A\nkey extra <", target_of("a", 1)) == "altgr+a"
+}
+
+const acute = "\nchain dead:acute e -> é\nchain dead:acute E -> É\nchain dead:acute a -> á"
+
+test "a dead key moves to the key that its accent resembles, and its characters follow it" {
+  text = "key a a A\nkey e e E dead:acute\nkey quote ' \"{acute}\nchain dead:acute space -> ´"
+  expect places_of("éÉá", text, target_of("a e quote", 2))
+    == "altgr+quote e, altgr+quote shift+e, altgr+quote a"
+}
+
+test "a long chain follows its dead keys if the target allows its length" {
+  text = "key a a A dead:hat\nkey e e E dead:acute\nchain dead:hat dead:acute e -> ế"
+  expect places_of("ế", text, target_of("a e", 3)) == "altgr+a altgr+e e"
+  expect places_of("ế", text, target_of("a e", 2)) == "altgr+e"
+}
+
+test "a character that had its own stroke gets one again, and its chain still works" {
+  layout = layout_of("layers plain shift fn\nkey a a A dead:acute\nkey e e E é{acute}")
+  target = target_of("a e", 2)
+  var draft = Draft(layout.keymap, target)
+  relocate(edit draft, [])
+  expect draft.reduced.typed(press(each("altgr+e", "altgr+a e"))) == 'é'
 }
