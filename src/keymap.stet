@@ -81,6 +81,8 @@ pub fn Keymap.add_chain(edit self, chain: Chain, character: Char) {
   @chains[chain] = character
 }
 
+pub fn Keymap.symbols(self) -> List<Symbol> { @easiest.keys() }
+
 pub fn Keymap.has_symbol(self, symbol: Symbol) -> Bool { @easiest.has(symbol) }
 
 pub fn Keymap.has_symbols(self, chain: [Symbol]) -> Bool {

@@ -1,7 +1,7 @@
 // Chooses the free place where someone is likeliest to look for a character that has moved.
 import unicode
 import ./draft { Draft }
-import ./keymap { Stroke, Symbol }
+import ./keymap { Chain, Stroke, Symbol }
 import ./priority { Homeless }
 import ./resemblance
 
@@ -68,4 +68,47 @@ pub fn best_stroke(draft: Draft, wish: Wish, later: [Homeless]) -> Stroke? {
     layer_cost = (stroke.has_shift() != wish.is_shifted, stroke != wish.old_stroke)
     (takes_a_capitals_place, key_cost, layer_cost)
   })
+}
+
+// Finds an unused pair of a dead key and one more symbol.
+pub fn best_pair(draft: Draft, homeless: Homeless) -> Chain? {
+  wish = wish_of(draft, homeless)
+  symbols = draft.reduced.symbols()
+  var dead_keys = symbols.filter(symbol => symbol is :dead(_))
+  dead_keys.sort_by(dead_key => not homeless.is_made_with(dead_key))
+
+  var followers = symbols.map(symbol => (wish.follower_cost(draft, symbol), symbol))
+  followers.sort_by(follower => follower.0)
+
+  // A pair that meant something else in the source would be a surprise, so it's the last resort.
+  var last_resort: Chain? = none
+  for (_, follower) in followers {
+    for dead_key in dead_keys {
+      pair: Chain = [dead_key, follower]
+      if not draft.can_add_chain(pair) { continue }
+      if draft.source.is_free(pair) { return pair }
+      if last_resort is none { last_resort = pair }
+    }
+  }
+
+  last_resort
+}
+
+fn Wish.follower_cost(self, draft: Draft, symbol: Symbol) -> (Bool, Int, Int, Bool, Int) {
+  stroke = draft.reduced.stroke_for(symbol) else panic("followers come from the layout's keys")
+  (
+    symbol is :dead(_),
+    @rank(stroke.key),
+    @distance(draft, stroke.key),
+    stroke.has_shift() != @is_shifted,
+    stroke.layer.size,
+  )
+}
+
+// Counts the free strokes and the unused pairs.
+pub fn count_free(draft: Draft) -> Int {
+  symbols = draft.reduced.symbols()
+  dead_keys = symbols.filter(symbol => symbol is :dead(_))
+  pairs = dead_keys.sum(dead_key => symbols.count(next => draft.can_add_chain([dead_key, next])))
+  draft.free_strokes().size + pairs
 }

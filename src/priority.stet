@@ -1,6 +1,6 @@
 // Which characters need a new place, and which of them choose first.
 import ./draft { Draft }
-import ./keymap { Chain, Keymap, Stroke, effort }
+import ./keymap { Chain, Keymap, Stroke, Symbol, effort }
 import ./resemblance
 
 // A character that the source can type, but not by any sequence that fits.
@@ -10,6 +10,10 @@ pub data Homeless {
   chains: List<Chain>,        // Those of the source's chains that can be typed, and make it.
   can_follow_dead_key: Bool,  // It had no key of its own, and moving dead keys would bring it back.
   lookalikes: List<Char>,
+}
+
+pub fn Homeless.is_made_with(self, symbol: Symbol) -> Bool {
+  @chains.any(chain => chain.has(symbol))
 }
 
 // A recovery screen is mostly for passwords and commands, so ASCII comes first. Next is whatever

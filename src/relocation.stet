@@ -32,11 +32,31 @@ fn place_on_stroke(edit draft: Draft, homeless: Homeless, later: [Homeless]) -> 
   true
 }
 
+fn place_on_pair(edit draft: Draft, homeless: Homeless) -> Bool {
+  pair = places.best_pair(draft, homeless) else return false
+  draft.add_chain(pair, homeless.character)
+  true
+}
+
 // Returns false if there's no place left.
 fn place(edit draft: Draft, homeless: Homeless, later: [Homeless]) -> Bool {
   // A character that had a stroke of its own would rather have one again.
   if homeless.sequence.size == 1 and place_on_stroke(edit draft, homeless, later) { return true }
-  place_by_own_chain(edit draft, homeless, later) or place_on_stroke(edit draft, homeless, later)
+  place_by_own_chain(edit draft, homeless, later)
+    or place_on_stroke(edit draft, homeless, later)
+    or place_on_pair(edit draft, homeless)
+}
+
+// A stroke holds one character, but a dead key on it opens a pair for every symbol. So while there
+// are too few places, dead keys get the free strokes before any character can use them up.
+fn make_room(edit draft: Draft, needy: [Homeless]) {
+  var dead_keys = draft.source.symbols()
+  dead_keys.retain(symbol => symbol is :dead(_) and not draft.reduced.has_symbol(symbol))
+  dead_keys.sort_by(dead_key => -needy.count(homeless => homeless.is_made_with(dead_key)))
+  for dead_key in dead_keys {
+    if draft.free_strokes().is_empty() or places.count_free(draft) >= needy.size { return }
+    move_dead_key(edit draft, dead_key, needy)
+  }
 }
 
 // A dead key that has moved should still do all that it did, even for characters that have another
@@ -51,6 +71,10 @@ fn restore_chains(edit draft: Draft) {
 // `listed` has the required characters and then the preferred ones.
 pub fn relocate(edit draft: Draft, listed: [Char]) {
   waiting = priority.queue(draft, listed)
+  if draft.target.has_dead_keys() {
+    make_room(edit draft, waiting.filter(homeless => listed.has(homeless.character)))
+  }
+
   for turn, homeless in waiting {
     if not place(edit draft, homeless, waiting[turn + 1..]) { break }
   }

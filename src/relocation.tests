@@ -70,3 +70,19 @@ test "a character that had its own stroke gets one again, and its chain still wo
   relocate(edit draft, [])
   expect draft.reduced.typed(press(each("altgr+e", "altgr+a e"))) == 'é'
 }
+
+test "with no stroke left, a character goes after a dead key, on what it resembles" {
+  text = "key a a A\nkey o o O ø Ø\nkey 1 dead:acute dead:hat\n" + "chain dead:hat dead:hat a -> ấ"
+  expect places_of("øØấ", text, target_of("a o 1", 2, "")) == "1 o, 1 shift+o, shift+1 a"
+}
+
+test "a pair isn't given away while its own character is waiting for it" {
+  text = "key a a A\nkey r r R\nkey e e E €\nkey 1 1 -- dead:acute{acute}\nrequire á € é"
+  expect places_of("á€éÉ", text, target_of("a r e 1", 2, ""))
+    == "shift+1 a, shift+1 r, shift+1 e, shift+1 shift+e"
+}
+
+test "the last stroke goes to a dead key if that's how the listed characters all fit" {
+  text = "key a a A @\nkey s s S ß\nkey 1 1 -- dead:x\nrequire @\n{each("require", "prefer")} ß"
+  expect places_of("@ß", text, target_of("a s 1", 2, "")) == "shift+1 a, shift+1 s"
+}
