@@ -1,6 +1,8 @@
 // One layout file as it's written, before anything is inherited.
-import ./keymap { Chain, Layer, Stroke, Symbol }
+import unicode
+import ./keymap { Chain, Keymap, Layer, Stroke, Symbol }
 import ./notation { mistake }
+import ./target { Target }
 
 // A stroke or a chain that maps to none takes away an inherited one.
 pub data LayoutFile {
@@ -83,4 +85,27 @@ pub fn parse(text: Str) -> LayoutFile {
   })
 
   file
+}
+
+// Writes a layout that inherits nothing, with its keys and layers in the target's order.
+pub fn format(reduced: Keymap, target: Target) -> Text {
+  require reduced.keys.all((stroke, _) => target.has_stroke(stroke))
+
+  heading: List<Text> = ["layers"]
+  var rows: List<List<Text>> = [heading + target.layers.map(notation.layer_text)]
+  for key, _ in target.keys {
+    var row: List<Text> = ["key {key}"]
+    for layer in target.layers {
+      row.push(reduced.keys.get(Stroke { layer, key }).map(notation.symbol_text) else "--")
+    }
+
+    while row.last() == "--" { _ = row.pop() }
+    if row.size > 1 { rows.push(row) }
+  }
+
+  chains = reduced.chains.map((chain, character) => {
+    "chain {notation.chain_text(chain)} -> {notation.character_text(character)}\n"
+  })
+
+  unicode.format_table(rows, []) + chains.sorted().join("")
 }

@@ -1,3 +1,5 @@
+import ./helpers { layout_of, target_of }
+
 test "a key's entries follow the latest layers line" {
   file = parse("key 3 3 #\nlayers altgr fn shift+fn\nkey 3 -- none dead:acute")
   expect file.keys.size == 4
@@ -43,4 +45,14 @@ test "other mistakes" {
   expect complaint("require abc") == "f:1: 'abc' isn't one character, or a code such as U+00E9"
   expect complaint("partial no") == "f:1: nothing can follow partial"
   expect complaint("required a") == "f:1: a line can't begin with 'required'"
+}
+
+test "a layout is written in the target's order" {
+  text = "layers altgr plain\nkey 3 U+301 #\nkey a -- dead:x\nchain dead:x # -> space"
+  expect format(layout_of(text).keymap, target_of("a b 3", 2)).trim_end() == """
+    layers  plain   shift  altgr
+    key a   dead:x
+    key 3   #       --     U+0301
+    chain dead:x # -> space
+    """
 }
