@@ -4,6 +4,13 @@ import ./keymap { Chain, Keymap, Layer, Stroke, Symbol }
 import ./notation { mistake }
 import ./target { Target }
 
+pub const suffix = ".layout"
+
+// Hidden files aren't layouts, since editors leave them beside the files that are open.
+pub fn name_of(file_name: Str) -> Str? {
+  if file_name.starts_with(".") { none } else { file_name.strip_suffix(suffix) }
+}
+
 // A stroke or a chain that maps to none takes away an inherited one.
 pub data LayoutFile {
   parents: List<Text> = [],

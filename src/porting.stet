@@ -3,6 +3,7 @@ import unicode
 import ./draft { Draft, keeps_what_fits, stays_within }
 import ./inheritance { Layout }
 import ./keymap { Keymap, Stroke }
+import ./notation { character_text }
 import ./relocation
 import ./target { Target }
 
@@ -11,6 +12,17 @@ pub type Refusal =
   | would_move(Char, Stroke)
   | not_in_source(List<Char>)  // Even the source can't type these required characters.
   | no_room(List<Char>)        // No place was left for these required characters.
+
+pub fn Refusal.reason(self) -> Text {
+  match self {
+    :would_move(character, stroke) =>
+      "{character_text(character)} may not move, and the target lacks its key {stroke.key}"
+    :not_in_source(characters) =>
+      "the source can't type these required characters: {characters.map(character_text).join(" ")}"
+    :no_room(characters) =>
+      "no place is left for these required characters: {characters.map(character_text).join(" ")}"
+  }
+}
 
 fn is_anchored(character: Char, stroke: Stroke) -> Bool {
   (stroke.layer == keymap.plain or stroke.layer == keymap.shifted)

@@ -1,0 +1,39 @@
+// Keeps the output folder equal to the latest run's results.
+import io
+import ./layout_file
+
+const changes_file = "changes.txt"
+
+// Every file that's written begins with this, and no file without it is ever replaced or removed.
+const marker = "# Written by fewer-layers. Its next run replaces or removes this file.\n"
+
+pub data ForeignFile { name: Text }
+
+fn earlier_results(folder: io.Folder) -> List<Text> {
+  names = folder.list_names()
+    .filter(name => name == changes_file or layout_file.name_of(name) is not none)
+  for name in names {
+    if not folder.read(name).starts_with(marker) { fail ForeignFile { name: folder.name_of(name) } }
+  }
+
+  names
+}
+
+// `layouts` maps each file's name to its text.
+pub fn save(path: Path, layouts: Map<Text, Text>, changes: Str) {
+  claim before io.Folder.remove { earlier_results returned _ }
+  claim before io.Folder.save { earlier_results returned _ }
+
+  folder = io.Folder.open_or_create(path)
+  _lock = folder.lock()
+  earlier = earlier_results(folder)
+
+  // The list of changes goes first and comes back last, so a folder that has one is complete.
+  folder.remove(changes_file)
+  for name in earlier {
+    if name != changes_file and not layouts.has(name) { folder.remove(name) }
+  }
+
+  for name, text in layouts { folder.save(name, marker + text) }
+  folder.save(changes_file, marker + changes)
+}
