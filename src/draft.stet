@@ -97,8 +97,11 @@ pub fn Draft.add_chain(edit self, chain: Chain, character: Char) {
 }
 
 // A key that the source doesn't use at all isn't offered, since its user's keyboard may lack it.
+// Nor is the space bar, which people often press before they've let go of a modifier.
 pub fn Draft.free_strokes(self) -> List<Stroke> {
-  used_keys = Set.of(@source.keys.map((stroke, _) => stroke.key))
+  var used_keys = Set.of(@source.keys.map((stroke, _) => stroke.key))
+  used_keys.retain(key => @source.typed([Stroke { layer: keymap.plain, key }]) != ' ')
+
   var free = List<Stroke>()
   for layer in @target.layers {
     for key, _ in @target.keys {

@@ -28,3 +28,9 @@ test "free strokes are on the source's own keys, and include those of dropped de
   expect Draft(source, with_dead_keys).free_strokes() == press("altgr+1")
   expect Draft(source, without).free_strokes() == press("1 shift+1 altgr+1")
 }
+
+test "the space bar has no free strokes" {
+  source = layout_of("key a a A\nkey bar space").keymap
+  target = target_of("a bar", 1)
+  expect Draft(source, target).free_strokes() == press("altgr+a")
+}
