@@ -25,11 +25,22 @@ pub fn lost(source: Keymap, reduced: Keymap) -> Map<Char, List<Stroke>> {
   source.sequences().filter((character, _) => not remaining.has(character))
 }
 
-// A chain is listed once, by its easiest strokes, even if its symbols are on several keys.
+// Lists every way to type a chain, since each of its symbols may be on several strokes.
+fn spellings(chain: [Symbol], strokes_by_symbol: Map<Symbol, List<Stroke>>) -> List<List<Stroke>> {
+  var sequences: List<List<Stroke>> = [[]]
+  for symbol in chain {
+    choices = strokes_by_symbol.get(symbol) else return []
+    sequences = sequences.flat_map(start => choices.map(stroke => start + [stroke]))
+  }
+
+  sequences
+}
+
 pub fn changed(source: Keymap, reduced: Keymap) -> List<Change> {
   remaining = reduced.sequences()
-  var found = List<Change>()
+  var found = List<Change>(), strokes_by_symbol = Map<Symbol, List<Stroke>>()
   for stroke, symbol in source.keys {
+    strokes_by_symbol.get_or_insert(symbol, []).push(stroke)
     if reduced.keys.get(stroke) == symbol { continue }
     after: List<Stroke>? = match symbol {
       :character(character) => remaining.get(character) else continue
@@ -40,16 +51,13 @@ pub fn changed(source: Keymap, reduced: Keymap) -> List<Change> {
   }
 
   for chain, character in source.chains {
-    before = source.strokes_for(chain) else continue
     easiest = remaining.get(character) else continue
-    if reduced.typed(before) == character { continue }
-    same_chain = if reduced.chains.get(chain) == character {
-      reduced.strokes_for(chain)
-    } else {
-      none
+    is_same_chain = reduced.chains.get(chain) == character
+    after = if is_same_chain and reduced.strokes_for(chain) is some(same) { same } else { easiest }
+    for before in spellings(chain, strokes_by_symbol) {
+      if reduced.typed(before) == character { continue }
+      found.push(Change { symbol: :character(character), before, after })
     }
-
-    found.push(Change { symbol: :character(character), before, after: same_chain else easiest })
   }
 
   found

@@ -23,12 +23,14 @@ const reduced = """
 
 test "every sequence that stopped working is listed, with what to type instead" {
   listed = report(layout_of(source).keymap, layout_of(reduced).keymap)
-  expect listed.summary == "6 sequences changed, 2 characters lost"
+  expect listed.summary == "8 sequences changed, 2 characters lost"
   expect listed.details.trim_end() == """
     changed  dead:acute  fn+1             -> altgr+1
     changed  e           fn+3             -> e
     changed  é           fn+1 e           -> altgr+1 e
+    changed  é           fn+1 fn+3        -> altgr+1 e
     changed  ê           shift+1 e        -> shift+1
+    changed  ê           shift+1 fn+3     -> shift+1
     changed  €           fn+e             -> altgr+e
     dropped  dead:hat    shift+1
     lost     U+00A0      fn+2
@@ -39,4 +41,12 @@ test "every sequence that stopped working is listed, with what to type instead" 
 test "nothing is listed if nothing changed" {
   expect report(layout_of(source).keymap, layout_of(source).keymap)
     == Report { summary: "0 sequences changed, 0 characters lost", details: "" }
+}
+
+test "a chain whose dead key is on two strokes is listed for both" {
+  keys = "key e e\nkey 1 dead:x dead:x\n"
+  before = layout_of("{keys}chain dead:x e e -> ẽ").keymap
+  after = layout_of("{keys}key e -- ẽ").keymap
+  expect changed(before, after).map(change => sequence_text(change.before))
+    == ["1 e e", "shift+1 e e"]
 }

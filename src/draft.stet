@@ -100,7 +100,7 @@ pub fn Draft.add_chain(edit self, chain: Chain, character: Char) {
 // Nor is the space bar, which people often press before they've let go of a modifier.
 pub fn Draft.free_strokes(self) -> List<Stroke> {
   var used_keys = Set.of(@source.keys.map((stroke, _) => stroke.key))
-  used_keys.retain(key => @source.typed([Stroke { layer: keymap.plain, key }]) != ' ')
+  used_keys.retain(key => @source.typed([Stroke { layer: [], key }]) != ' ')
 
   var free = List<Stroke>()
   for layer in @target.layers {

@@ -1,4 +1,8 @@
+import random
+import ./changes
 import ./helpers { layout_of, press, target_of }
+import ./keymap { Symbol }
+import ./layout_file
 
 test "a layout is refused if a plain or shifted letter or digit is on a missing key" {
   cells = each("z", "-- Z", "7", "ё", "-- ٣")
@@ -18,4 +22,164 @@ test "a layout is refused if even its source can't type a required character" {
 test "a layout is refused sooner than displace a character that fits" {
   layout = layout_of("layers plain shift altgr fn\nkey a a A ª ä\nrequire a ä")
   expect reduce(layout, target_of("a", 2)) fails :no_room(['ä'])
+}
+
+// The tests below port small, crowded layouts, and then try every sequence of up to three strokes.
+
+const letters: List<Text> = ["a", "A", "e", "1", "é", "É", "ß", "ế", "ø", "à", "ê", "ä"]
+const signs: List<Text> = ["@", "^", "€", "#", "U+0301", "dead:x", "dead:y", "dead:z", "--", "--"]
+
+fn pick(edit rng: random.Rng, words: [Text]) -> Text { words[rng.below(words.size)] }
+
+// The target lacks the key c, so that one has no letters.
+fn generate(seed: u32) -> (Layout, Target) {
+  var rng = random.new(seed), text = "layers plain shift altgr fn\n"
+  var used: List<Text> = ["dead:x", "dead:y"]
+  for key in ["a", "b", "c"] {
+    choices = if key == "c" { signs } else { letters + signs }
+    cells = List.filled_by(4, _ => pick(edit rng, choices))
+    text.add("key {key} {cells.join(" ")}\n")
+    used.extend(cells.filter(cell => cell != "--"))
+  }
+
+  var chains = List<Text>()
+  for _ in 0..rng.below(30) {
+    var chain = pick(edit rng, ["dead:x ", "dead:y ", "dead:z "])
+    for _ in 0..=rng.below(2) { chain.add("{pick(edit rng, used)} ") }
+    if chains.any(other => other.starts_with(chain) or chain.starts_with(other)) { continue }
+    text.add("chain {chain}-> {pick(edit rng, letters)}\n")
+    chains.push(chain)
+  }
+
+  var layout = layout_of(text)
+  var characters = layout.keymap.sequences().keys()
+  rng.shuffle(edit characters)
+  layout.required = characters.first_items(rng.below(10))
+  layout.preferred = characters.last_items(rng.below(4))
+  (layout, target_of("a b", 1 + rng.below(3), pick(edit rng, ["", "altgr", "alt alt+shift"])))
+}
+
+// Feeds strokes to a keymap one at a time, as an input system would, and returns what appears.
+fn play(keymap: Keymap, strokes: [Stroke]) -> List<Char> {
+  var pending = List<Symbol>(), appeared = List<Char>()
+  for stroke in strokes {
+    pending.push(keymap.keys.get(stroke) else return appeared)
+    made: Char? = if pending is [:character(direct)] { direct } else { keymap.chains.get(pending) }
+    appeared.push(made else continue)
+    pending.clear()
+  }
+
+  appeared
+}
+
+fn all_sequences(keymap: Keymap) -> Map<List<Stroke>, Char> {
+  var found = Map<List<Stroke>, Char>()
+  var unfinished: List<List<Stroke>> = [[]]
+  while unfinished.pop() is some(start) {
+    for stroke, _ in keymap.keys {
+      strokes = start + [stroke]
+      if play(keymap, strokes) is [character] {
+        found[strokes] = character
+      } else if strokes.size < 3 {
+        unfinished.push(strokes)
+      }
+    }
+  }
+
+  found
+}
+
+fn fits(target: Target, strokes: [Stroke]) -> Bool {
+  strokes.size <= target.max_strokes
+    and strokes.all(stroke => stroke.key != "c" and target.layers.has(stroke.layer))
+}
+
+fn kept_characters(layout: Layout, target: Target) -> Set<Char> {
+  Set.of(all_sequences(layout.keymap).filter((strokes, _) => fits(target, strokes)).values())
+}
+
+fn stroke_count(layout: Layout, target: Target) -> Int {
+  used = ["a", "b"].count(key => layout.keymap.keys.any((stroke, _) => stroke.key == key))
+  used * target.layers.size
+}
+
+test "the written file keeps what fits, types what's required and needs no more porting" (
+  seed: u32,
+) {
+  (layout, target) = generate(seed)
+  reduced = reduce(layout, target) catch :no_room(_) { return }
+  written = layout_of(layout_file.format(reduced, target))
+  expect written.keymap.keys == reduced.keys and written.keymap.chains == reduced.chains
+
+  before = all_sequences(layout.keymap)
+  after = all_sequences(written.keymap)
+  expect before.all((strokes, made) => not fits(target, strokes) or after.get(strokes) == made)
+  expect after.all((strokes, made) => fits(target, strokes) and before.values().has(made))
+  expect layout.required.all(character => after.values().has(character))
+  expect all_sequences(reduce(written, target)) == after
+}
+
+test "the list of changes is true, and has every sequence that stopped working" (seed: u32) {
+  (layout, target) = generate(seed)
+  reduced = reduce(layout, target) catch :no_room(_) { return }
+  before = all_sequences(layout.keymap)
+  after = all_sequences(reduced)
+  lost = Set.of(changes.lost(layout.keymap, reduced).keys())
+  expect lost == Set.of(before.values()).difference(Set.of(after.values()))
+
+  listed = changes.changed(layout.keymap, reduced)
+  for change in listed {
+    :character(character) = change.symbol else continue
+    expect before.get(change.before) == character and after.get(change.before) != character
+    expect after.get(try change.after) == character
+  }
+
+  for strokes, character in before {
+    if after.get(strokes) == character or lost.has(character) { continue }
+    expect listed.count(change => change.before == strokes) == 1
+  }
+}
+
+test "a character is lost only when every place is taken, and never to a lesser one" (seed: u32) {
+  (layout, target) = generate(seed)
+  reduced = reduce(layout, target) catch :no_room(_) { return }
+  remaining = Set.of(all_sequences(reduced).values())
+  if remaining == Set.of(all_sequences(layout.keymap).values()) { return }
+
+  expect reduced.keys.size == stroke_count(layout, target)
+  for first in reduced.keys.values().filter(symbol => symbol is :dead(_)) {
+    for _, second in reduced.keys {
+      expect reduced.chains.any((chain, _) => chain[0] == first and chain[1] == second)
+    }
+  }
+
+  // A longer chain of the source's may come back, but no other character could have had it.
+  listed = layout.required + layout.preferred
+  first_lost = listed.find_where(character => not remaining.has(character)) else return
+  kept = kept_characters(layout, target)
+  for strokes, character in all_sequences(reduced) {
+    expect kept.has(character) or listed[..first_lost].has(character) or strokes.size > 2
+  }
+}
+
+test "a layout is refused only if no arrangement could hold its required characters" (seed: u32) {
+  (layout, drawn) = generate(seed)
+  target = Target { ..drawn, max_strokes: each(1, 2) }
+  source = layout.keymap
+  usable = source.keys.filter((_, symbol) => target.max_strokes == 2 or symbol is :character(_))
+  kept_keys = usable.filter((stroke, _) => fits(target, [stroke]))
+  symbols = Set.of(kept_keys.values())
+  free = stroke_count(layout, target) - kept_keys.size
+
+  // There's most room when as many dead keys as possible have strokes.
+  moved = min(free, Set.of(usable.values()).difference(symbols).count(each => each is :dead(_)))
+  pairs = (symbols.count(symbol => symbol is :dead(_)) + moved) * (symbols.size + free)
+  taken =
+    source.chains.count((chain, _) => chain.size == 2 and chain.all(each => symbols.has(each)))
+  kept = kept_characters(layout, target)
+  if layout.required.count(character => not kept.has(character)) > free - moved + pairs - taken {
+    expect reduce(layout, target) fails :no_room(_)
+  } else {
+    _ = reduce(layout, target)
+  }
 }
