@@ -1,5 +1,7 @@
 // These tests run the real main on a simulated machine.
-import server/scenarios { CommandResult, read_file, remove_file, run_command, write_file }
+import server/scenarios {
+  CommandResult, check_concurrent, read_file, remove_file, run_command, write_file,
+}
 
 const marker = "# Written by fewer-layers. Its next run replaces or removes this file.\n"
 const german = "inherit base\nlayers fn meta\nkey a ä ☃\nrequire ä"
@@ -87,4 +89,28 @@ test "a mistake in the input stops the run before it writes" with scenarios {
 
 test "an output that can't be written exits with 3" with scenarios {
   with_tool(() => { expect run_command("target in tiny").exit_code == 3 })
+}
+
+test "two runs at once leave one run's results, and not a mix" with scenarios {
+  with_tool(() => check_concurrent("target in out", "tiny in out"))
+}
+
+fn results() -> List<Text?> {
+  ["changes.txt", "de.layout", "us.layout"].map(name => read_file("out/{name}"))
+}
+
+test "whatever fails, a folder with a list of changes is complete" with scenarios {
+  with_tool(() => {
+    expect run_command("tiny in out").exit_code == 1
+    later = results()
+    expect run_command("target in out").exit_code == 0
+    earlier = results()
+
+    exit_code = simulate(() => run_command("tiny in out").exit_code)
+    if exit_code == 1 { expect results() == later }
+    expect results() == earlier or results() == later or read_file("out/changes.txt") is none
+
+    expect run_command("tiny in out").exit_code == 1
+    expect results() == later
+  })
 }
