@@ -7,7 +7,7 @@ const families = """
   aæªα bβ c©¢ dðđδ e€əɛε fƒφ gγ hħη iıι kĸκ lł£λ mμ nŋν oøœɔ°ο p¶π r®₹₽ρ sß§σς tþŧτ uυ vˇ w₩ω
   x×χ y¥ zʒζ
   гґғ дђ еє иі кқ лљ нњң оө уүұ хҳһ цџ чћ
-  !¡ ?¿ '‘’‚´′ "“”„¨\u{02dd}\u{2033} <«‹≤← >»›≥→ -–—−¬¯ +± /÷\\ =≠≈ .·•˙ ,¸˛ |¦ $¤ %‰ *†‡ ^↑ ([\{ )]}
+  !¡ ?¿ '‘’‚´′ "“”„¨\u{02dd}\u{2033} <«‹≤← >»›≥→ -–—−¬¯ +± /|÷\\ =≠≈ .>·•˙ ,<¸˛ |¦ $¤ %‰ *†‡ ^↑ ([\{ )]}
   """
 
 fn index_families() -> Map<Char, Char> {

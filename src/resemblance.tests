@@ -6,6 +6,7 @@ test "accents come off one at a time" {
 
 test "signs and special forms" {
   expect lookalikes('€') == ['e'] and lookalikes('²') == ['2'] and lookalikes('{') == ['(']
+  expect lookalikes('«') == ['<', ','] and lookalikes('|') == ['/']
   expect lookalikes('\u{a0}') == [' ']
 }
 

@@ -1,0 +1,10 @@
+#!/bin/sh
+# Ports the example that README.md shows, and then ports the result, which should change nothing.
+set -e
+example=$(dirname "$0")/../example
+
+"$PROGRAM" "$example/recovery.target" "$example/layouts" reduced
+diff "$example/changes.txt" reduced/changes.txt
+
+"$PROGRAM" "$example/recovery.target" reduced again
+diff reduced/de.layout again/de.layout
