@@ -14,3 +14,20 @@
 5. A written layout never needs a key, a layer or a longer sequence than the recovery screen has.
 6. No character goes missing without being listed, or while there's still a free place for it.
 7. A run never damages my source layouts, and leaves no old copy of a layout that it refused.
+
+## Other rules
+- Letters and digits are those of any script: Unicode's categories L and Nd.
+- A sequence with two results in one file is a mistake, and so is a chain that begins another once inheritance is resolved. The run stops at the first mistake.
+- An ancestor that's reached twice applies only once, before everything that inherits from it.
+- Required and preferred lists are inherited and can't be shortened. A layout's own entries come before its ancestors'.
+- A required character that even the source can't type refuses the layout. A preferred one is ignored, and so is a chain with a symbol that's on no key.
+- Among unlisted characters, those that a moved dead key would bring back go first, then those that were easier to type, and then lower code points.
+- A free place is an empty stroke, or an unused pair that begins with a dead key. No dead key or longer sequence is invented.
+- No stroke is added on the space bar, or on a key that the source layout doesn't use.
+- A dead key that fits stays, even if none of its chains do. If the target has no dead keys, its stroke becomes free.
+- If places are too few for the listed characters, for ASCII or for the rest, the source's dead keys get free strokes just before that group chooses, to open more pairs.
+- A small letter avoids shifted layers, and a character that can't have a key that it resembles avoids those that others are waiting for.
+- A lost character is listed once, with its easiest old sequence.
+- The output folder holds only the latest run: earlier results that it didn't write are removed. A layout or changes.txt there that lacks the program's first-line comment stops the run.
+- changes.txt is removed first and written last, so an output folder without it is incomplete. Running again mends it.
+- Hidden files and subfolders of the layouts folder aren't read.

@@ -7,13 +7,13 @@ import ./notation { chain_text, mistake }
 pub data Layout { keymap: Keymap, required: List<Char>, preferred: List<Char> }
 
 // `path` holds the descendants that led here.
-fn visit(files: Map<Text, LayoutFile>, name: Str, edit path: List<Text>, edit order: Set<Text>) {
+fn visit(files: Map<Text, LayoutFile>, name: Str, edit path: Set<Text>, edit order: Set<Text>) {
   if order.has(name) { return }
   if path.has(name) {
-    fail mistake("inheritance goes in a circle: {path.join(" -> ")} -> {name}")
+    fail mistake("inheritance goes in a circle: {path.keys().join(" -> ")} -> {name}")
   }
 
-  path.push(name)
+  path.add(name)
   for parent in files[name].parents {
     if not files.has(parent) {
       fail mistake("{name} inherits from {parent}, which doesn't exist")
@@ -22,14 +22,14 @@ fn visit(files: Map<Text, LayoutFile>, name: Str, edit path: List<Text>, edit or
     visit(files, parent, edit path, edit order)
   }
 
-  _ = path.pop()
+  path.swap_remove(name)
   order.add(name)
 }
 
 // Lists a layout after all of its ancestors. Each comes only once, so that a grandparent that two
 // parents share doesn't undo what the first of them changed.
 fn lineage(files: Map<Text, LayoutFile>, name: Str) -> List<Text> {
-  var path = List<Text>(), order = Set<Text>()
+  var path = Set<Text>(), order = Set<Text>()
   visit(files, name, edit path, edit order)
   order.keys()
 }

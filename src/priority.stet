@@ -3,9 +3,13 @@ import ./draft { Draft }
 import ./keymap { Chain, Keymap, Stroke, Symbol, effort }
 import ./resemblance
 
+// A recovery screen is mostly for passwords and commands, so ASCII comes before the rest.
+pub type Tier = listed | ascii | other
+
 // A character that the source can type, but not by any sequence that fits.
 pub data Homeless {
   character: Char,
+  tier: Tier,
   sequence: List<Stroke>,     // The easiest way that the source has to type it.
   chains: List<Chain>,        // Those of the source's chains that can be typed, and make it.
   can_follow_dead_key: Bool,  // It had no key of its own, and moving dead keys would bring it back.
@@ -16,10 +20,8 @@ pub fn Homeless.is_made_with(self, symbol: Symbol) -> Bool {
   @chains.any(chain => chain.has(symbol))
 }
 
-// A recovery screen is mostly for passwords and commands, so ASCII comes first. Next is whatever
-// can follow a dead key, since a single stroke then brings back many characters.
-fn tier(homeless: Homeless) -> Int {
-  if Int(homeless.character) < 128 { 0 } else if homeless.can_follow_dead_key { 1 } else { 2 }
+fn tier_of(character: Char, is_listed: Bool) -> Tier {
+  if is_listed { :listed } else if Int(character) < 128 { :ascii } else { :other }
 }
 
 fn chains_by_character(source: Keymap) -> Map<Char, List<Chain>> {
@@ -38,23 +40,27 @@ pub fn lacks_only_dead_keys(draft: Draft, chain: Chain) -> Bool {
 
 // `listed` has the required characters and then the preferred ones. They come first, in that order.
 pub fn queue(draft: Draft, listed: [Char]) -> List<Homeless> {
+  var ranks = Map<Char, Int>()
+  for rank, character in reverse listed { ranks[character] = rank }
+
   kept = draft.reduced.sequences()
   var source_chains = chains_by_character(draft.source)
   var waiting = List<Homeless>()
   for character, sequence in draft.source.sequences() {
     if kept.has(character) { continue }
+    tier = tier_of(character, ranks.has(character))
     chains = source_chains.swap_remove(character) else []
     can_follow_dead_key =
       sequence.size > 1 and chains.any(chain => lacks_only_dead_keys(draft, chain))
     lookalikes = resemblance.lookalikes(character)
-    waiting.push(Homeless { character, sequence, chains, can_follow_dead_key, lookalikes })
+    waiting.push(Homeless { character, tier, sequence, chains, can_follow_dead_key, lookalikes })
   }
 
-  var ranks = Map<Char, Int>()
-  for rank, character in reverse listed { ranks[character] = rank }
+  // What can follow a dead key goes early, since a single stroke then brings back many characters.
   waiting.sort_by(homeless => {
     rank = ranks.get(homeless.character) else listed.size
-    (rank, tier(homeless), effort(homeless.sequence), homeless.character)
+    cost = (not homeless.can_follow_dead_key, effort(homeless.sequence))
+    (Int(homeless.tier), rank, cost, homeless.character)
   })
 
   waiting

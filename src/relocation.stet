@@ -7,7 +7,7 @@ import ./priority { Homeless }
 fn move_dead_key(edit draft: Draft, dead_key: Symbol, later: [Homeless]) {
   wish = places.wish_of_dead_key(draft, dead_key)
   stroke = places.best_stroke(draft, wish, later) else panic("the caller counted the free strokes")
-  draft.add_key(stroke, dead_key)
+  draft.add_key(stroke, dead_key)  // allow(slow-guard): it's a few lookups.
 }
 
 fn missing_symbols(draft: Draft, chain: Chain) -> Set<Symbol> {
@@ -22,19 +22,19 @@ fn place_by_own_chain(edit draft: Draft, homeless: Homeless, later: [Homeless]) 
   if dead_keys.size > draft.free_strokes().size { return false }
 
   for dead_key in dead_keys { move_dead_key(edit draft, dead_key, later) }
-  draft.add_chain(chain, homeless.character)
+  draft.add_chain(chain, homeless.character)  // allow(slow-guard): it's a few lookups.
   true
 }
 
 fn place_on_stroke(edit draft: Draft, homeless: Homeless, later: [Homeless]) -> Bool {
   stroke = places.best_stroke(draft, places.wish_of(draft, homeless), later) else return false
-  draft.add_key(stroke, :character(homeless.character))
+  draft.add_key(stroke, :character(homeless.character))  // allow(slow-guard): it's a few lookups.
   true
 }
 
 fn place_on_pair(edit draft: Draft, homeless: Homeless) -> Bool {
   pair = places.best_pair(draft, homeless) else return false
-  draft.add_chain(pair, homeless.character)
+  draft.add_chain(pair, homeless.character)  // allow(slow-guard): it's a few lookups.
   true
 }
 
@@ -50,6 +50,8 @@ fn place(edit draft: Draft, homeless: Homeless, later: [Homeless]) -> Bool {
 // A stroke holds one character, but a dead key on it opens a pair for every symbol. So while there
 // are too few places, dead keys get the free strokes before any character can use them up.
 fn make_room(edit draft: Draft, needy: [Homeless]) {
+  if not draft.target.has_dead_keys() { return }
+
   var dead_keys = draft.source.symbols()
   dead_keys.retain(symbol => symbol is :dead(_) and not draft.reduced.has_symbol(symbol))
   dead_keys.sort_by(dead_key => -needy.count(homeless => homeless.is_made_with(dead_key)))
@@ -71,11 +73,12 @@ fn restore_chains(edit draft: Draft) {
 // `listed` has the required characters and then the preferred ones.
 pub fn relocate(edit draft: Draft, listed: [Char]) {
   waiting = priority.queue(draft, listed)
-  if draft.target.has_dead_keys() {
-    make_room(edit draft, waiting.filter(homeless => listed.has(homeless.character)))
-  }
-
   for turn, homeless in waiting {
+    // Room is made for one tier at a time, so that a higher one never gives up strokes to a lower.
+    if turn == 0 or waiting[turn - 1].tier != homeless.tier {
+      make_room(edit draft, waiting.filter(other => other.tier == homeless.tier))
+    }
+
     if not place(edit draft, homeless, waiting[turn + 1..]) { break }
   }
 

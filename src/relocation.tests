@@ -86,3 +86,10 @@ test "the last stroke goes to a dead key if that's how the listed characters all
   text = "key a a A @\nkey s s S ß\nkey 1 1 -- dead:x\nrequire @\n{each("require", "prefer")} ß"
   expect places_of("@ß", text, target_of("a s 1", 2, "")) == "shift+1 a, shift+1 s"
 }
+
+test "a dead key also makes room for unlisted characters, but not with a listed one's stroke" {
+  text = "key a a A ä\nkey s s S ß\nkey 1 1 -- dead:x"
+  target = target_of("a s 1", 2, "")
+  expect places_of("äß", text, target) == "shift+1 a, shift+1 s"
+  expect places_of("äß", "{text}\nrequire ä", target) == "shift+1, lost"
+}

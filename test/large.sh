@@ -1,0 +1,37 @@
+#!/bin/sh
+# Ports more than any real system has: 500 generations of layouts, and one with 20,000 long chains.
+set -e
+mkdir deep wide
+
+awk 'BEGIN {
+  print "layers plain shift altgr\nstrokes 2"
+  for (key = 0; key < 100; key++) printf "%s k%d", key % 20 ? "" : "\nrow", key
+}' > target
+
+# Each of 100 keys has six layers. The last is a dead key on 20 of them, and empty on the rest.
+awk 'BEGIN {
+  print "layers plain shift a b c d"
+  for (key = 0; key < 100; key++) {
+    printf "key k%d", key
+    for (layer = 0; layer < 5; layer++) printf " U+%X", 44032 + layer * 100 + key
+    print key < 20 ? " dead:d" key : ""
+  }
+}' > deep/0.layout
+
+for generation in $(seq 499); do
+  echo "inherit $((generation - 1))" > "deep/$generation.layout"
+done
+
+"$PROGRAM" target deep reduced > summary
+test "$(grep -c ', 0 characters lost' summary)" = 500
+
+cp deep/0.layout wide/huge.layout
+awk 'BEGIN {
+  for (n = 0; n < 20000; n++) {
+    printf "chain dead:d%d dead:d%d U+%X -> U+%X\n", n % 20, n / 20 % 20, 44032 + n / 400, 19968 + n
+  }
+}' >> wide/huge.layout
+
+# 20,300 characters need a place. There are 80 strokes, and 20 dead keys before each of 300 symbols.
+"$PROGRAM" target wide reduced > summary
+grep -qx "huge: 6,100 sequences changed, 14,220 characters lost" summary
