@@ -10,6 +10,8 @@ import ./output
 import ./porting
 import ./target { Target }
 
+claim never uses files except [files.read, output.save]
+
 // Ports the keyboard layouts in a folder to a simpler input system.
 // Exits with 1 if a layout is refused, 2 for a mistake in the input, and 3 if it can't write.
 data Options {

@@ -23,6 +23,13 @@ fn earlier_results(folder: io.Folder) -> List<Text> {
 pub fn save(path: Path, layouts: Map<Text, Text>, changes: Str) {
   claim before io.Folder.remove { earlier_results returned _ }
   claim before io.Folder.save { earlier_results returned _ }
+  claim never uses files except [
+    files.read,
+    io.Folder.open_or_create,
+    io.Folder.lock,
+    io.Folder.remove,
+    io.Folder.save,
+  ]
 
   folder = io.Folder.open_or_create(path)
   _lock = folder.lock()
