@@ -17,7 +17,7 @@
 
 ## Other rules
 - Letters and digits are those of any script: Unicode's categories L and Nd.
-- A sequence with two results in one file is a mistake, and so is a chain that begins another once inheritance is resolved. The run stops at the first mistake.
+- A sequence with two results in one file is a mistake, and so is a chain that begins another once inheritance is resolved, even if neither can be typed. The run stops at the first mistake.
 - An ancestor that's reached twice applies only once, before everything that inherits from it.
 - Required and preferred lists are inherited and can't be shortened. A layout's own entries come before its ancestors'.
 - A required character that even the source can't type refuses the layout. A preferred one is ignored, and so is a chain with a symbol that's on no key.

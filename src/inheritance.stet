@@ -53,7 +53,10 @@ fn unambiguous_keymap(keys: Map<Stroke, Symbol>, chains: Map<List<Symbol>, Char>
 
   var combined = Keymap()
   for stroke, symbol in keys { combined.add_key(stroke, symbol) }
-  for chain, character in chains { combined.add_chain(chain, character) }
+  for chain, character in chains {
+    if combined.has_symbols(chain) { combined.add_chain(chain, character) }
+  }
+
   combined
 }
 

@@ -24,6 +24,12 @@ test "a layout is refused sooner than displace a character that fits" {
   expect reduce(layout, target_of("a", 2)) fails :no_room(['ä'])
 }
 
+test "a chain stays ignored when relocation gives its missing character a key" {
+  chains = "chain dead:x dead:x a -> ä\nchain dead:x ä -> ǟ"
+  reduced = reduce(layout_of("key a a A\nkey b dead:x\n{chains}"), target_of("a b", 2))
+  expect reduced.sequences().keys() == ['a', 'A', 'ä']
+}
+
 // The tests below port small, crowded layouts, and then try every sequence of up to three strokes.
 
 const letters: List<Text> = ["a", "A", "e", "1", "é", "É", "ß", "ế", "ø", "à", "ê", "ä"]
@@ -32,7 +38,7 @@ const signs: List<Text> = ["@", "^", "€", "#", "U+0301", "dead:x", "dead:y", "
 fn pick(edit rng: random.Rng, words: [Text]) -> Text { words[rng.below(words.size)] }
 
 // The target lacks the key c, so that one has no letters.
-fn generate(seed: u32) -> (Layout, Target) {
+fn generate(seed: u32, has_stray_chains: Bool = true) -> (Layout, Target) {
   var rng = random.new(seed), text = "layers plain shift altgr fn\n"
   var used: List<Text> = ["dead:x", "dead:y"]
   for key in ["a", "b", "c"] {
@@ -49,6 +55,13 @@ fn generate(seed: u32) -> (Layout, Target) {
     if chains.any(other => other.starts_with(chain) or chain.starts_with(other)) { continue }
     text.add("chain {chain}-> {pick(edit rng, letters)}\n")
     chains.push(chain)
+  }
+
+  // These can't be typed in the source, but relocation may give their letters keys.
+  if has_stray_chains {
+    for letter in letters.filter(each => not used.has(each)) {
+      text.add("chain dead:x {letter} -> ☃\nchain dead:y {letter} dead:y -> a\n")
+    }
   }
 
   var layout = layout_of(text)
@@ -182,4 +195,16 @@ test "a layout is refused only if no arrangement could hold its required charact
   } else {
     _ = reduce(layout, target)
   }
+}
+
+test "chains with a symbol that's on no key make no difference" (seed: u32) {
+  (layout, target) = generate(seed)
+  (tidy, _) = generate(seed, has_stray_chains: false)
+  expected = reduce(tidy, target) catch :no_room(_) {
+    expect reduce(layout, target) fails :no_room(_)
+    return
+  }
+
+  reduced = reduce(layout, target)
+  expect reduced.keys == expected.keys and reduced.chains == expected.chains
 }

@@ -64,7 +64,9 @@ fn make_room(edit draft: Draft, needy: [Homeless]) {
 // A dead key that has moved should still do all that it did, even for characters that have another
 // sequence. This comes last, so that it takes no place that a character needed.
 fn restore_chains(edit draft: Draft) {
-  chains = draft.source.chains.filter((chain, _) => draft.reduced.has_symbols(chain))
+  chains = draft.source.chains.filter(
+    (chain, _) => draft.reduced.has_symbols(chain) and draft.source.has_symbols(chain)
+  )
   for chain, character in chains {
     if draft.can_add_chain(chain) { draft.add_chain(chain, character) }
   }

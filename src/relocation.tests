@@ -53,7 +53,7 @@ const acute = "\nchain dead:acute e -> é\nchain dead:acute E -> É\nchain dead:
 
 test "a dead key moves to the key that its accent resembles, and its characters follow it" {
   text = "key a a A\nkey e e E dead:acute\nkey quote ' \"{acute}\nchain dead:acute space -> ´"
-  expect places_of("éÉá", text, target_of("a e quote", 2))
+  expect places_of("éÉá", "{text}\nkey space space", target_of("a e quote space", 2))
     == "altgr+quote e, altgr+quote shift+e, altgr+quote a"
 }
 
