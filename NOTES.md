@@ -26,6 +26,8 @@
 - No stroke is added on the space bar, or on a key that the source layout doesn't use.
 - A dead key that fits stays, even if none of its chains do. If the target has no dead keys, its stroke becomes free.
 - If places are too few for the listed characters, for ASCII or for the rest, the source's dead keys get free strokes just before that group chooses, to open more pairs.
+- A character that isn't required can take a stroke ahead of the listed ones, if the search for room brings back a required character's chain that needs it.
+- That search gives up after two million steps. Its refusal then says "gave up", and not "no place is left". Both name the required characters that the first attempt left out.
 - A small letter avoids shifted layers, and a character that can't have a key that it resembles avoids those that others are waiting for.
 - A lost character is listed once, with its easiest old sequence.
 - The output folder holds only the latest run: earlier results that it didn't write are removed. A layout or changes.txt there that lacks the program's first-line comment stops the run.

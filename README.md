@@ -50,6 +50,8 @@ Only a character with no sequence that fits is given a place. The required ones 
 
 If none is left, the character is lost.
 
+If that happens to a required character, there may still be room, since chains of three or more symbols can share their first two. So the program searches for long chains of the source's that would make room, brings those back first, and starts again. The layout is refused if there are none, or if there are too many choices to try, and the reason says which.
+
 ## What's proved and what's tested
 Proved, of any resolved layout and the reduced one that's made from it:
 - Plain and shifted letters and digits are on the same strokes as before.

@@ -16,22 +16,33 @@ fn keys_of(draft: Draft, characters: [Char]) -> List<Text> {
   characters.filter_map(character => draft.reduced.stroke_for(:character(character))?.key)
 }
 
-pub fn wish_of(draft: Draft, homeless: Homeless) -> Wish {
-  old_stroke = homeless.sequence[0]
-  is_small_letter = unicode.is_lower(homeless.character)
+fn wish_of_character(
+  draft: Draft,
+  character: Char,
+  lookalikes: [Char],
+  old_stroke: Stroke,
+) -> Wish {
+  is_small_letter = unicode.is_lower(character)
   Wish {
-    keys: keys_of(draft, homeless.lookalikes) + [old_stroke.key],
+    keys: keys_of(draft, lookalikes) + [old_stroke.key],
     old_stroke,
-    is_shifted: unicode.is_upper(homeless.character)
-      or (old_stroke.has_shift() and not is_small_letter),
+    is_shifted: unicode.is_upper(character) or (old_stroke.has_shift() and not is_small_letter),
     is_small_letter,
   }
 }
 
-// A dead key resembles the accent that it types before a space.
-pub fn wish_of_dead_key(draft: Draft, dead_key: Symbol) -> Wish {
-  old_stroke = draft.source.stroke_for(dead_key) else panic("only the source's dead keys move")
-  lookalikes: List<Char> = match draft.source.chains.get([dead_key, :character(' ')]) {
+pub fn wish_of(draft: Draft, homeless: Homeless) -> Wish {
+  wish_of_character(draft, homeless.character, homeless.lookalikes, homeless.sequence[0])
+}
+
+pub fn wish_of_symbol(draft: Draft, symbol: Symbol) -> Wish {
+  old_stroke = draft.source.stroke_for(symbol) else panic("only the source's symbols move")
+  if symbol is :character(character) {
+    return wish_of_character(draft, character, resemblance.lookalikes(character), old_stroke)
+  }
+
+  // A dead key resembles the accent that it types before a space.
+  lookalikes: List<Char> = match draft.source.chains.get([symbol, :character(' ')]) {
     some(accent) => [accent] + resemblance.lookalikes(accent)
     none => []
   }

@@ -2,8 +2,9 @@
 import unicode
 import ./draft { Draft, keeps_what_fits, stays_within }
 import ./inheritance { Layout }
-import ./keymap { Keymap, Stroke }
+import ./keymap { Chain, Keymap, Stroke }
 import ./notation { character_text }
+import ./packing
 import ./relocation
 import ./target { Target }
 
@@ -12,6 +13,7 @@ pub type Refusal =
   | would_move(Char, Stroke)
   | not_in_source(List<Char>)  // Even the source can't type these required characters.
   | no_room(List<Char>)        // No place was left for these required characters.
+  | gave_up(List<Char>)        // The same, but another arrangement might have had room for them.
 
 pub fn Refusal.reason(self) -> Text {
   match self {
@@ -21,6 +23,7 @@ pub fn Refusal.reason(self) -> Text {
       "the source can't type these required characters: {characters.map(character_text).join(" ")}"
     :no_room(characters) =>
       "no place is left for these required characters: {characters.map(character_text).join(" ")}"
+    :gave_up(characters) => "gave up looking for places for these required characters: {characters.map(character_text).join(" ")}"
   }
 }
 
@@ -32,6 +35,13 @@ fn is_anchored(character: Char, stroke: Stroke) -> Bool {
 fn untypable(characters: [Char], keymap: Keymap) -> List<Char> {
   sequences = keymap.sequences()
   characters.filter(character => not sequences.has(character))
+}
+
+fn arrange(layout: Layout, target: Target, first_chains: [Chain]) -> Keymap {
+  var draft = Draft(layout.keymap, target)
+  for chain in first_chains { relocation.bring_back(edit draft, chain, []) }
+  relocation.relocate(edit draft, layout.required + layout.preferred)
+  draft.reduced
 }
 
 pub fn reduce(layout: Layout, target: Target) -> Keymap {
@@ -66,10 +76,15 @@ pub fn reduce(layout: Layout, target: Target) -> Keymap {
   absent = untypable(layout.required, layout.keymap)
   if not absent.is_empty() { fail Refusal.not_in_source(absent) }
 
-  var draft = Draft(layout.keymap, target)
-  relocation.relocate(edit draft, layout.required + layout.preferred)
+  reduced = arrange(layout, target, [])
+  unplaced = untypable(layout.required, reduced)
+  if unplaced.is_empty() { return reduced }
 
-  unplaced = untypable(layout.required, draft.reduced)
-  if not unplaced.is_empty() { fail Refusal.no_room(unplaced) }
-  draft.reduced
+  chains = packing.find_chains(Draft(layout.keymap, target), layout.required) catch _ {
+    fail Refusal.gave_up(unplaced)
+  }
+
+  packed = arrange(layout, target, chains else fail Refusal.no_room(unplaced))
+  if not untypable(layout.required, packed).is_empty() { panic("the search counted the places") }
+  packed
 }

@@ -4,25 +4,29 @@ import ./keymap { Chain, Symbol }
 import ./places
 import ./priority { Homeless }
 
-fn move_dead_key(edit draft: Draft, dead_key: Symbol, later: [Homeless]) {
-  wish = places.wish_of_dead_key(draft, dead_key)
+fn move_symbol(edit draft: Draft, symbol: Symbol, later: [Homeless]) {
+  wish = places.wish_of_symbol(draft, symbol)
   stroke = places.best_stroke(draft, wish, later) else panic("the caller counted the free strokes")
-  draft.add_key(stroke, dead_key)  // allow(slow-guard): it's a few lookups.
+  draft.add_key(stroke, symbol)  // allow(slow-guard): it's a few lookups.
 }
 
 fn missing_symbols(draft: Draft, chain: Chain) -> Set<Symbol> {
   Set.of(chain.filter(symbol => not draft.reduced.has_symbol(symbol)))
 }
 
+// Adds one of the source's chains. There have to be free strokes for the symbols that it lacks.
+pub fn bring_back(edit draft: Draft, chain: Chain, later: [Homeless]) {
+  for symbol in missing_symbols(draft, chain) { move_symbol(edit draft, symbol, later) }
+  draft.add_chain(chain, draft.source.chains[chain])  // allow(slow-guard): it's a few lookups.
+}
+
 // Moves as few dead keys as it can, and returns false if no chain can be brought back.
 fn place_by_own_chain(edit draft: Draft, homeless: Homeless, later: [Homeless]) -> Bool {
   usable = homeless.chains.filter(chain => priority.lacks_only_dead_keys(draft, chain))
   chain = usable.min_by(each => (missing_symbols(draft, each).size, each.size)) else return false
-  dead_keys = missing_symbols(draft, chain)
-  if dead_keys.size > draft.free_strokes().size { return false }
+  if missing_symbols(draft, chain).size > draft.free_strokes().size { return false }
 
-  for dead_key in dead_keys { move_dead_key(edit draft, dead_key, later) }
-  draft.add_chain(chain, homeless.character)  // allow(slow-guard): it's a few lookups.
+  bring_back(edit draft, chain, later)
   true
 }
 
@@ -57,7 +61,7 @@ fn make_room(edit draft: Draft, needy: [Homeless]) {
   dead_keys.sort_by(dead_key => -needy.count(homeless => homeless.is_made_with(dead_key)))
   for dead_key in dead_keys {
     if draft.free_strokes().is_empty() or places.count_free(draft) >= needy.size { return }
-    move_dead_key(edit draft, dead_key, needy)
+    move_symbol(edit draft, dead_key, needy)
   }
 }
 

@@ -35,3 +35,26 @@ awk 'BEGIN {
 # 20,300 characters need a place. There are 80 strokes, and 20 dead keys before each of 300 symbols.
 "$PROGRAM" target wide reduced > summary
 grep -qx "huge: 6,100 sequences changed, 14,220 characters lost" summary
+
+# Each pair of dead keys begins 50 of those chains, so with three strokes they can all be required.
+sed 's/strokes 2/strokes 3/' target > longer
+echo "require U+4E00..U+9C1F" >> wide/huge.layout
+"$PROGRAM" longer wide reduced > summary
+grep -qx "huge: 20,320 sequences changed, 0 characters lost" summary
+
+# There are 20 free strokes for 40 letters, and each two of those make a character after the one
+# dead key. No 20 of them make all 500, but there are too many choices for the search to tell.
+mkdir hard
+awk 'BEGIN {
+  print "layers plain shift fn meta\nkey k20 dead:x dead:x\nrequire U+4E00..U+4FF3"
+  for (n = 0; n < 20; n++) printf "key k%d a -- U+%X U+%X\n", n, 44032 + n, 44052 + n
+  for (n = 0; n < 1600; n++) {
+    printf "chain dead:x U+%X U+%X -> U+%X\n", 44032 + n % 40, 44032 + n / 40, 19968 + n % 500
+  }
+}' > hard/dense.layout
+
+sed 's/ altgr//' longer > narrow
+code=0
+"$PROGRAM" narrow hard reduced 2> refusal || code=$?
+test "$code" = 1
+grep -q "^dense: refused: gave up looking for places for these required characters: " refusal

@@ -1,0 +1,122 @@
+import random
+import ./helpers { layout_of, press, target_of }
+import ./inheritance { Layout }
+import ./keymap { Keymap }
+import ./porting { reduce }
+import ./target { Target }
+
+const crowded = """
+  layers plain shift fn
+  key a a dead:x @
+  key b b -- e
+  chain dead:x a -> á
+  chain dead:x b -> ć
+  chain dead:x dead:x -> ´
+  chain dead:x e a -> 1
+  chain dead:x e b -> 2
+  """
+
+test "the order of the required list doesn't decide whether a layout is refused" {
+  order = each("e 1 2", "e 2 1", "1 e 2", "2 e 1", "1 2 e", "2 1 e")
+  reduced = reduce(layout_of("{crowded}\nrequire {order}"), target_of("a b", 3, ""))
+  expect reduced.typed(press("shift+b")) == 'e'
+  expect reduced.typed(press("shift+a shift+b a")) == '1'
+  expect reduced.typed(press("shift+a shift+b b")) == '2'
+}
+
+test "a character that isn't required gets the last stroke, if required chains need it" {
+  text = "{crowded}\nchain dead:x e e -> 3\nrequire 1 2 3"
+  target = target_of("a b", 3, "")
+  expect reduce(layout_of("{text}\nprefer @"), target).typed(press("shift+b")) == 'e'
+  expect reduce(layout_of("{text}\nrequire @"), target) fails :no_room(['3', '@'])
+}
+
+test "a search that's cut short doesn't say that there's no room" {
+  source = layout_of(crowded).keymap
+  target = target_of("a b", 3, "")
+  expect find_chains(Draft(source, target), ['1', '2', 'e'], steps: 6) fails GaveUp {}
+}
+
+// Draws a layout with few free strokes, in which most pairs are taken or begin longer chains.
+fn generate(seed: Int) -> (Layout, Target) {
+  var rng = random.new(seed)
+  cells = ["--", "--", "--", "a", "b", "dead:x", "dead:x", "dead:y"]
+  drawn = List.filled_by(3, _ => cells[rng.below(cells.size)])
+  var text = "key a a {drawn[0]}\nkey b {drawn[1]} {drawn[2]}\n"
+    + "layers fn meta hyper\nkey a dead:x e o\nkey b b {if rng.below(2) == 0 { "dead:y" } else { "" }}\n"
+
+  symbols = ["a", "b", "e", "o", "dead:x", "dead:y"]
+  results = "eo0123456789ABCDEFGH".char_list().first_items(5 + rng.below(16))
+  var unfinished: List<(Text, Int)> = [("dead:x", 2), ("dead:y", 2)]
+  while unfinished.pop() is some((start, size)) {
+    for symbol in symbols {
+      if size < 4 and rng.below(if size == 2 { 2 } else { 8 }) == 0 {
+        unfinished.push(("{start} {symbol}", size + 1))
+      } else if rng.below(3) > 0 {
+        text.add("chain {start} {symbol} -> {results[rng.below(results.size)]}\n")
+      }
+    }
+  }
+
+  var layout = layout_of(text)
+  layout.required = layout.keymap.sequences().keys()
+  rng.shuffle(edit layout.required)
+  (layout, target_of("a b", 3 + rng.below(2), ""))
+}
+
+fn subsets<T: Copy + Owned>(items: [T], max_size: Int) -> List<List<T>> {
+  var found: List<List<T>> = [[]]
+  for item in items {
+    found.append(found.filter(subset => subset.size < max_size).map(subset => subset + [item]))
+  }
+
+  found
+}
+
+// Tries every way to fill the free strokes, and every choice of pairs to keep for long chains.
+fn has_arrangement(source: Keymap, target: Target, required: [Char]) -> Bool {
+  kept = source.keys.filter((stroke, _) => target.layers.has(stroke.layer)).values()
+  on_keys = source.keys.values()
+  chains = source.chains.filter(
+    (chain, _) => chain.size <= target.max_strokes and chain.all(each => on_keys.has(each))
+  )
+  taken = Set.of(
+    chains.keys()
+      .filter(chain => chain.all(each => kept.has(each)))
+      .map(chain => (chain[0], chain[1]))
+  )
+
+  candidates = Set.of(on_keys + required.map(each => Symbol.character(each)))
+  free_strokes = target.keys.size * target.layers.size - kept.size
+  for added in subsets(candidates.difference(Set.of(kept)).keys(), free_strokes) {
+    symbols = Set.of(kept + added)
+    free_pairs = symbols.count(symbol => symbol is :dead(_)) * symbols.size - taken.size
+    usable = chains.filter((chain, _) => chain.all(each => symbols.has(each)))
+    starts = usable.keys().filter(chain => chain.size > 2).map(chain => (chain[0], chain[1]))
+    for shared in subsets(Set.of(starts).difference(taken).keys(), free_pairs) {
+      var missing = required.filter(character => not symbols.has(:character(character)))
+      for chain, made in usable {
+        start = (chain[0], chain[1])
+        if taken.has(start) or shared.has(start) { missing.retain(other => other != made) }
+      }
+
+      if missing.size <= free_pairs - shared.size { return true }
+    }
+  }
+
+  false
+}
+
+// It requires more and more characters, so that it always reaches the first list that's refused.
+test "with long chains too, a layout is refused only if no arrangement would do" (seed: u32) {
+  (drawn, target) = generate(seed)
+  for size in 1..=drawn.required.size {
+    layout = Layout { ..drawn, required: drawn.required[..size], preferred: drawn.required[size..] }
+    _ = reduce(layout, target) catch :no_room(_) {
+      expect not has_arrangement(layout.keymap, target, layout.required)
+      return
+    }
+
+    expect has_arrangement(layout.keymap, target, layout.required)
+  }
+}
