@@ -9,6 +9,12 @@ spec fn is_possible(target: Target, strokes: [Stroke]) -> Bool {
   }
 }
 
+pub spec fn has_fitting_sequence(source: Keymap, target: Target, character: Char) -> Bool {
+  any strokes: List<Stroke> {
+    is_possible(target, strokes) and source.meaning(strokes) == character
+  }
+}
+
 // Every sequence of the source that's possible on the target types what it did before.
 pub spec fn keeps_what_fits(reduced: Keymap, source: Keymap, target: Target) -> Bool {
   every strokes: List<Stroke> {

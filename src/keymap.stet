@@ -51,6 +51,10 @@ pub spec fn Keymap.meaning(self, strokes: [Stroke]) -> Char? {
   @chains.get(strokes.map(stroke => @keys[stroke]))
 }
 
+pub spec fn Keymap.can_type(self, character: Char) -> Bool {
+  any strokes: List<Stroke> { @meaning(strokes) == character }
+}
+
 pub fn Keymap.add_key(edit self, stroke: Stroke, symbol: Symbol) {
   require not @keys.has(stroke)
 

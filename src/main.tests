@@ -52,6 +52,17 @@ test "a refused layout loses its old copy, and the others are still written" wit
   })
 }
 
+test "a refusal names the letter that can't stay, or what the source can't type" with scenarios {
+  with_tool(() => {
+    write_file("in/de.layout", "inherit base\nkey iso < Ü")
+    write_file("in/us.layout", "inherit base\nrequire a b space")
+    de = "de: refused: Ü may not move, and the target lacks its key iso\n"
+    us = "us: refused: the source can't type these required characters: b space\n"
+    expect run_command("target in out") == CommandResult { exit_code: 1, stderr: de + us }
+    expect results() == ["{marker}\n{de}\n{us}", none, none]
+  })
+}
+
 test "a deleted source's result is removed, but other files are left alone" with scenarios {
   with_tool(() => {
     expect run_command("target in out").exit_code == 0

@@ -1,6 +1,6 @@
 // Ports one layout, or refuses it.
 import unicode
-import ./draft { Draft, keeps_what_fits, stays_within }
+import ./draft { Draft, has_fitting_sequence, keeps_what_fits, stays_within }
 import ./inheritance { Layout }
 import ./keymap { Chain, Keymap, Stroke }
 import ./notation { character_text }
@@ -32,12 +32,25 @@ fn is_anchored(character: Char, stroke: Stroke) -> Bool {
     and (unicode.is_letter(character) or unicode.is_digit(character))
 }
 
+// A plain or shifted letter or digit is on a stroke that the target lacks.
+spec fn is_stranded(source: Keymap, target: Target, stroke: Stroke) -> Bool {
+  (stroke.layer.is_empty() or stroke.layer == ["shift"])
+    and source.keys.get(stroke) is some(:character(character))
+    and (unicode.is_letter(character) or unicode.is_digit(character))
+    and not (target.keys.has(stroke.key) and target.layers.has(stroke.layer))
+}
+
 fn untypable(characters: [Char], keymap: Keymap) -> List<Char> {
+  claim every character in result { characters.has(character) and not keymap.can_type(character) }
+  claim every character in characters { result.has(character) or keymap.can_type(character) }
+
   sequences = keymap.sequences()
   characters.filter(character => not sequences.has(character))
 }
 
 fn arrange(layout: Layout, target: Target, first_chains: [Chain]) -> Keymap {
+  claim keeps_what_fits(result, layout.keymap, target) and stays_within(result, target)
+
   var draft = Draft(layout.keymap, target)
   for chain in first_chains { relocation.bring_back(edit draft, chain, []) }
   relocation.relocate(edit draft, layout.required + layout.preferred)
@@ -63,6 +76,33 @@ pub fn reduce(layout: Layout, target: Target) -> Keymap {
   claim if succeeds {
     every character in layout.required {
       any strokes: List<Stroke> { result.meaning(strokes) == character }
+    }
+  }
+
+  // A layout that needs no new place for a letter, a digit or a required character isn't refused.
+  claim succeeds
+    or (any stroke, _ in layout.keymap.keys { is_stranded(layout.keymap, target, stroke) })
+    or any character in layout.required {
+      not has_fitting_sequence(layout.keymap, target, character)
+    }
+
+  // A refusal's reason is true.
+  claim if fails Refusal(:would_move(character, stroke)) {
+    is_stranded(layout.keymap, target, stroke) and layout.keymap.meaning([stroke]) == character
+  }
+
+  claim if fails Refusal(:not_in_source(named)) {
+    not named.is_empty() and every character: Char {
+      named.has(character)
+        == (layout.required.has(character) and not layout.keymap.can_type(character))
+    }
+  }
+
+  claim if fails Refusal(:no_room(named) | :gave_up(named)) {
+    not named.is_empty() and every character in named {
+      layout.required.has(character)
+        and layout.keymap.can_type(character)
+        and not has_fitting_sequence(layout.keymap, target, character)
     }
   }
 
