@@ -34,6 +34,34 @@ pub spec fn stays_within(reduced: Keymap, target: Target) -> Bool {
   keys_fit and every chain, _ in reduced.chains { chain.size <= target.max_strokes }
 }
 
+// The source uses this key, and not as its space bar.
+spec fn is_ordinary_key(source: Keymap, key: Text) -> Bool {
+  (any used, _ in source.keys { used.key == key })
+    and source.keys.get(Stroke { layer: [], key }) != Symbol.character(' ')
+}
+
+spec fn is_offered(source: Keymap, target: Target, stroke: Stroke) -> Bool {
+  target.keys.has(stroke.key)
+    and target.layers.has(stroke.layer)
+    and is_ordinary_key(source, stroke.key)
+}
+
+pub spec fn has_no_free_stroke(reduced: Keymap, source: Keymap, target: Target) -> Bool {
+  every stroke: Stroke {
+    not is_offered(source, target, stroke) or reduced.keys.has(stroke)
+  }
+}
+
+pub spec fn has_no_free_pair(reduced: Keymap) -> Bool {
+  every _, first in reduced.keys {
+    every _, second in reduced.keys { first is :character(_) or reduced.uses_pair(first, second) }
+  }
+}
+
+pub spec fn is_full(reduced: Keymap, source: Keymap, target: Target) -> Bool {
+  has_no_free_stroke(reduced, source, target) and has_no_free_pair(reduced)
+}
+
 pub type Draft {
   pub readonly source: read Keymap,
   pub readonly target: read Target,
@@ -41,6 +69,16 @@ pub type Draft {
 }
   claim keeps_what_fits(@reduced, @source, @target)
   claim stays_within(@reduced, @target)
+
+pub spec fn Draft.is_free(self, stroke: Stroke) -> Bool {
+  is_offered(@source, @target, stroke) and not @reduced.keys.has(stroke)
+}
+
+pub spec fn Draft.extends(self, earlier: Draft) -> Bool {
+  identical(@source, earlier.source)
+    and identical(@target, earlier.target)
+    and @reduced.includes(earlier.reduced)
+}
 
 fn key_fits(target: Target, stroke: Stroke, symbol: Symbol) -> Bool {
   target.has_stroke(stroke) and (symbol is :character(_) or target.has_dead_keys())
@@ -105,12 +143,26 @@ pub fn Draft.add_chain(edit self, chain: Chain, character: Char) {
 // A key that the source doesn't use at all isn't offered, since its user's keyboard may lack it.
 // Nor is the space bar, which people often press before they've let go of a modifier.
 pub fn Draft.free_strokes(self) -> List<Stroke> {
+  claim every stroke: Stroke { result.has(stroke) == @is_free(stroke) }
+
   var used_keys = Set.of(@source.keys.map((stroke, _) => stroke.key))
+  prove every used, _ in @source.keys { used_keys.has(used.key) }
   used_keys.retain(key => @source.typed([Stroke { layer: [], key }]) != ' ')
+  prove every key: Text { used_keys.has(key) == is_ordinary_key(@source, key) }
 
   var free = List<Stroke>()
-  for layer in @target.layers {
+  for at, layer in @target.layers {
+    invariant every stroke: Stroke {
+      free.has(stroke) == (@is_free(stroke) and @target.layers[..at].has(stroke.layer))
+    }
+
     for key, _ in @target.keys {
+      invariant every seen: Stroke {
+        is_done =
+          @target.layers[..at].has(seen.layer) or (seen.layer == layer and not _rest.has(seen.key))
+        free.has(seen) == (@is_free(seen) and is_done)
+      }
+
       stroke = Stroke { layer, key }
       if used_keys.has(key) and not @reduced.keys.has(stroke) { free.push(stroke) }
     }

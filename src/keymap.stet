@@ -30,6 +30,9 @@ pub type Keymap {
   claim every chain, _ in @chains {
     every size in 1..chain.size { @unfinished.has(chain[..size]) }
   }
+  claim every start in @unfinished {
+    any chain, _ in @chains { start.size < chain.size and chain[..start.size] == start }
+  }
 
 pub fn Keymap.new() -> Keymap {
   Keymap { keys: Map(), chains: Map(), unfinished: Set(), easiest: Map() }
@@ -55,6 +58,22 @@ pub spec fn Keymap.can_type(self, character: Char) -> Bool {
   any strokes: List<Stroke> { @meaning(strokes) == character }
 }
 
+// Some chain is this pair, or begins with it.
+pub spec fn Keymap.uses_pair(self, first: Symbol, second: Symbol) -> Bool {
+  any chain, _ in @chains { chain.size >= 2 and chain[0] == first and chain[1] == second }
+}
+
+pub spec fn Keymap.includes(self, other: Keymap) -> Bool {
+  (every stroke, symbol in other.keys { @keys.get(stroke) == symbol })
+    and every chain, character in other.chains { @chains.get(chain) == character }
+}
+
+// It's the same as `can_type`, but is easier to follow as keys and chains are added.
+pub spec fn Keymap.has_character(self, character: Char) -> Bool {
+  @has_symbol(:character(character))
+    or any chain, made in @chains { made == character and @has_symbols(chain) }
+}
+
 pub fn Keymap.add_key(edit self, stroke: Stroke, symbol: Symbol) {
   require not @keys.has(stroke)
 
@@ -65,6 +84,13 @@ pub fn Keymap.add_key(edit self, stroke: Stroke, symbol: Symbol) {
 
 // A chain is free unless it equals, begins or continues one that's already here.
 pub fn Keymap.is_free(self, chain: [Symbol]) -> Bool {
+  claim if result { not @unfinished.has(chain) }
+  claim if result {
+    every size in 1..=chain.size { not @chains.has(chain[..size]) }
+  }
+
+  claim if chain.size == 2 { result == not @uses_pair(chain[0], chain[1]) }
+
   if @chains.has(chain) or @unfinished.has(chain) { return false }
   for size in 2..chain.size {
     if @chains.has(chain[..size]) { return false }
@@ -81,7 +107,19 @@ pub fn Keymap.add_chain(edit self, chain: Chain, character: Char) {
     other == chain or @chains.get(other) == (old @chains).get(other)
   }
 
-  for size in 1..chain.size { @unfinished.add(chain[..size]) }
+  prove every size in 1..chain.size { not @chains.has(chain[..size]) }
+  for size in 1..chain.size {
+    invariant not @unfinished.has(chain)
+    invariant every other, _ in @chains { not @unfinished.has(other) }
+    invariant every start: List<Symbol> {
+      @unfinished.has(start)
+        == ((old @unfinished).has(start)
+          or (1 <= start.size < size and chain[..start.size] == start))
+    }
+
+    @unfinished.add(chain[..size])
+  }
+
   @chains[chain] = character
 }
 
@@ -113,6 +151,8 @@ pub fn Keymap.sequences(self) -> Map<Char, List<Stroke>> {
     if @meaning(strokes) is some(character) { result.has(character) }
   }
 
+  claim every character: Char { result.has(character) == @has_character(character) }
+
   var found = Map<Char, List<Stroke>>()
   for symbol, stroke in @easiest {
     invariant every done, _ in @easiest {
@@ -143,4 +183,11 @@ pub fn Keymap.sequences(self) -> Map<Char, List<Stroke>> {
 pub proof fn has_one_result(keymap: Keymap, strokes: [Stroke], size: Int) {
   require 0 <= size < strokes.size
   claim keymap.meaning(strokes[..size]) is none or keymap.meaning(strokes) is none
+}
+
+pub proof fn keeps_characters(earlier: Keymap, later: Keymap) {
+  require later.includes(earlier)
+  claim every character: Char {
+    if earlier.has_character(character) { later.has_character(character) }
+  }
 }

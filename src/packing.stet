@@ -113,12 +113,12 @@ fn Search.next_cost(self, waiting: Set<Char>, shortfall: Int) -> Cost? {
 }
 
 // Tries paying and then declining each undecided cost. If nothing works, it undoes its decisions.
-fn Search.complete(edit self) -> List<Chain>? {
+fn Search.complete(edit self) -> Map<Char, Chain>? {
   chains = @open_chains()
   var waiting = copy @needy
   waiting.retain(character => not chains.has(character) and not @has_stroke(character))
   shortfall = waiting.size - @room()
-  if shortfall <= 0 { return chains.values() }
+  if shortfall <= 0 { return chains }
 
   var tried = List<Cost>()
   while @next_cost(waiting, shortfall) is some(cost) {
@@ -138,7 +138,7 @@ fn Search.complete(edit self) -> List<Chain>? {
 
 // Finds chains of the source's that leave room for all the other required characters, if they're
 // brought back first. Returns none if no choice of them does.
-pub fn find_chains(draft: Draft, required: [Char], steps: Int = max_steps) -> List<Chain>? {
+pub fn find_chains(draft: Draft, required: [Char], steps: Int = max_steps) -> Map<Char, Chain>? {
   var search = Search(draft, required, steps)
   if search.routes.is_empty() { return none }
   search.complete()

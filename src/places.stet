@@ -1,6 +1,6 @@
 // Chooses the free place where someone is likeliest to look for a character that has moved.
 import unicode
-import ./draft { Draft }
+import ./draft { Draft, has_no_free_pair, has_no_free_stroke }
 import ./keymap { Chain, Stroke, Symbol }
 import ./priority { Homeless }
 import ./resemblance
@@ -67,6 +67,10 @@ fn Wish.distance(self, draft: Draft, key: Str) -> Int {
 
 // `later` holds the characters that are still waiting, whose keys are left for them if possible.
 pub fn best_stroke(draft: Draft, wish: Wish, later: [Homeless]) -> Stroke? {
+  claim if result is none {
+    has_no_free_stroke(draft.reduced, draft.source, draft.target)
+  }
+
   free = draft.free_strokes()
   rivals = later.first_items(free.size)
   var demand = Map<Text, Int>()  // It's higher for a key that's wanted sooner.
@@ -83,6 +87,12 @@ pub fn best_stroke(draft: Draft, wish: Wish, later: [Homeless]) -> Stroke? {
 
 // Finds an unused pair of a dead key and one more symbol.
 pub fn best_pair(draft: Draft, homeless: Homeless) -> Chain? {
+  claim if result is some(found) {
+    draft.can_add_chain(found) and draft.reduced.has_symbols(found)
+  }
+
+  claim if result is none { has_no_free_pair(draft.reduced) }
+
   wish = wish_of(draft, homeless)
   symbols = draft.reduced.symbols()
   var dead_keys = symbols.filter(symbol => symbol is :dead(_))
@@ -93,8 +103,25 @@ pub fn best_pair(draft: Draft, homeless: Homeless) -> Chain? {
 
   // A pair that meant something else in the source would be a surprise, so it's the last resort.
   var last_resort: Chain? = none
-  for (_, follower) in followers {
-    for dead_key in dead_keys {
+  prove every _, symbol in draft.reduced.keys { symbols.has(symbol) }
+  prove every symbol in symbols {
+    any entry in followers { entry.1 == symbol }
+  }
+
+  prove every symbol in symbols { symbol is :character(_) or dead_keys.has(symbol) }
+  for turn, (_, follower) in followers {
+    invariant last_resort is not none or every tried in followers[..turn] {
+      every first in dead_keys { draft.reduced.uses_pair(first, tried.1) }
+    }
+
+    for at, dead_key in dead_keys {
+      invariant last_resort is not none or every tried in followers[..turn] {
+        every first in dead_keys { draft.reduced.uses_pair(first, tried.1) }
+      }
+
+      invariant last_resort is not none
+        or every first in dead_keys[..at] { draft.reduced.uses_pair(first, follower) }
+
       pair: Chain = [dead_key, follower]
       if not draft.can_add_chain(pair) { continue }
       if draft.source.is_free(pair) { return pair }

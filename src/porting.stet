@@ -1,6 +1,6 @@
 // Ports one layout, or refuses it.
 import unicode
-import ./draft { Draft, has_fitting_sequence, keeps_what_fits, stays_within }
+import ./draft { Draft, has_fitting_sequence, is_full, keeps_what_fits, stays_within }
 import ./inheritance { Layout }
 import ./keymap { Chain, Keymap, Stroke }
 import ./notation { character_text }
@@ -43,16 +43,22 @@ spec fn is_stranded(source: Keymap, target: Target, stroke: Stroke) -> Bool {
 fn untypable(characters: [Char], keymap: Keymap) -> List<Char> {
   claim every character in result { characters.has(character) and not keymap.can_type(character) }
   claim every character in characters { result.has(character) or keymap.can_type(character) }
+  claim every character: Char {
+    keymap.can_type(character) == keymap.has_character(character)
+  }
 
   sequences = keymap.sequences()
   characters.filter(character => not sequences.has(character))
 }
 
-fn arrange(layout: Layout, target: Target, first_chains: [Chain]) -> Keymap {
+fn arrange(layout: Layout, target: Target, first_chains: Map<Char, Chain> = Map()) -> Keymap {
   claim keeps_what_fits(result, layout.keymap, target) and stays_within(result, target)
+  claim is_full(result, layout.keymap, target) or every character: Char {
+    if layout.keymap.has_character(character) { result.has_character(character) }
+  }
 
   var draft = Draft(layout.keymap, target)
-  for chain in first_chains { relocation.bring_back(edit draft, chain, []) }
+  for character, chain in first_chains { relocation.bring_back(edit draft, chain, character, []) }
   relocation.relocate(edit draft, layout.required + layout.preferred)
   draft.reduced
 }
@@ -76,6 +82,13 @@ pub fn reduce(layout: Layout, target: Target) -> Keymap {
   claim if succeeds {
     every character in layout.required {
       any strokes: List<Stroke> { result.meaning(strokes) == character }
+    }
+  }
+
+  // No character is lost while there's a free place.
+  claim if succeeds and not is_full(result, layout.keymap, target) {
+    every character: Char {
+      if layout.keymap.can_type(character) { result.can_type(character) }
     }
   }
 
@@ -106,6 +119,13 @@ pub fn reduce(layout: Layout, target: Target) -> Keymap {
     }
   }
 
+  // Those characters were left out of an attempt that used every place. That no other arrangement
+  // would have held them is only tested.
+  claim if fails Refusal(:no_room(named) | :gave_up(named)) {
+    is_full(arrange(layout, target), layout.keymap, target)
+      and every character in named { not arrange(layout, target).can_type(character) }
+  }
+
   for stroke, symbol in layout.keymap.keys {
     :character(character) = symbol else continue
     if is_anchored(character, stroke) and not target.has_stroke(stroke) {
@@ -116,7 +136,7 @@ pub fn reduce(layout: Layout, target: Target) -> Keymap {
   absent = untypable(layout.required, layout.keymap)
   if not absent.is_empty() { fail Refusal.not_in_source(absent) }
 
-  reduced = arrange(layout, target, [])
+  reduced = arrange(layout, target)
   unplaced = untypable(layout.required, reduced)
   if unplaced.is_empty() { return reduced }
 

@@ -40,6 +40,13 @@ pub fn lacks_only_dead_keys(draft: Draft, chain: Chain) -> Bool {
 
 // `listed` has the required characters and then the preferred ones. They come first, in that order.
 pub fn queue(draft: Draft, listed: [Char]) -> List<Homeless> {
+  // Nothing that needs a place is left out.
+  claim every character: Char {
+    if draft.source.has_character(character) and not draft.reduced.has_character(character) {
+      any homeless in result { homeless.character == character }
+    }
+  }
+
   var ranks = Map<Char, Int>()
   for rank, character in reverse listed { ranks[character] = rank }
 

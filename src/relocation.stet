@@ -1,10 +1,13 @@
 // Gives new places to the characters that don't fit, in order of priority.
-import ./draft { Draft }
+import ./draft { Draft, has_no_free_pair, has_no_free_stroke, is_full }
 import ./keymap { Chain, Symbol }
 import ./places
 import ./priority { Homeless }
 
 fn move_symbol(edit draft: Draft, symbol: Symbol, later: [Homeless]) {
+  claim draft.extends(old draft)
+  claim draft.reduced.has_symbol(symbol)
+
   wish = places.wish_of_symbol(draft, symbol)
   stroke = places.best_stroke(draft, wish, later) else panic("the caller counted the free strokes")
   draft.add_key(stroke, symbol)  // allow(slow-guard): it's a few lookups.
@@ -15,28 +18,55 @@ fn missing_symbols(draft: Draft, chain: Chain) -> Set<Symbol> {
 }
 
 // Adds one of the source's chains. There have to be free strokes for the symbols that it lacks.
-pub fn bring_back(edit draft: Draft, chain: Chain, later: [Homeless]) {
-  for symbol in missing_symbols(draft, chain) { move_symbol(edit draft, symbol, later) }
-  draft.add_chain(chain, draft.source.chains[chain])  // allow(slow-guard): it's a few lookups.
+pub fn bring_back(edit draft: Draft, chain: Chain, character: Char, later: [Homeless]) {
+  claim draft.extends(old draft)
+  claim draft.reduced.has_character(character)
+
+  missing = missing_symbols(draft, chain)
+  for symbol in missing {
+    invariant draft.extends(old draft)
+    invariant every needed in chain { _rest.has(needed) or draft.reduced.has_symbol(needed) }
+
+    move_symbol(edit draft, symbol, later)
+  }
+
+  draft.add_chain(chain, character)  // allow(slow-guard): it's a few lookups.
 }
 
 // Moves as few dead keys as it can, and returns false if no chain can be brought back.
 fn place_by_own_chain(edit draft: Draft, homeless: Homeless, later: [Homeless]) -> Bool {
+  claim draft.extends(old draft)
+  claim if result { draft.reduced.has_character(homeless.character) }
+
   usable = homeless.chains.filter(chain => priority.lacks_only_dead_keys(draft, chain))
   chain = usable.min_by(each => (missing_symbols(draft, each).size, each.size)) else return false
   if missing_symbols(draft, chain).size > draft.free_strokes().size { return false }
 
-  bring_back(edit draft, chain, later)
+  bring_back(edit draft, chain, homeless.character, later)
   true
 }
 
 fn place_on_stroke(edit draft: Draft, homeless: Homeless, later: [Homeless]) -> Bool {
+  claim draft.extends(old draft)
+  claim if result {
+    draft.reduced.has_character(homeless.character)
+  } else {
+    has_no_free_stroke(draft.reduced, draft.source, draft.target)
+  }
+
   stroke = places.best_stroke(draft, places.wish_of(draft, homeless), later) else return false
   draft.add_key(stroke, :character(homeless.character))  // allow(slow-guard): it's a few lookups.
   true
 }
 
 fn place_on_pair(edit draft: Draft, homeless: Homeless) -> Bool {
+  claim draft.extends(old draft)
+  claim if result {
+    draft.reduced.has_character(homeless.character)
+  } else {
+    has_no_free_pair(draft.reduced)
+  }
+
   pair = places.best_pair(draft, homeless) else return false
   draft.add_chain(pair, homeless.character)  // allow(slow-guard): it's a few lookups.
   true
@@ -44,6 +74,13 @@ fn place_on_pair(edit draft: Draft, homeless: Homeless) -> Bool {
 
 // Returns false if there's no place left.
 fn place(edit draft: Draft, homeless: Homeless, later: [Homeless]) -> Bool {
+  claim draft.extends(old draft)
+  claim if result {
+    draft.reduced.has_character(homeless.character)
+  } else {
+    is_full(draft.reduced, draft.source, draft.target)
+  }
+
   // A character that had a stroke of its own would rather have one again.
   if homeless.sequence.size == 1 and place_on_stroke(edit draft, homeless, later) { return true }
   place_by_own_chain(edit draft, homeless, later)
@@ -54,6 +91,8 @@ fn place(edit draft: Draft, homeless: Homeless, later: [Homeless]) -> Bool {
 // A stroke holds one character, but a dead key on it opens a pair for every symbol. So while there
 // are too few places, dead keys get the free strokes before any character can use them up.
 fn make_room(edit draft: Draft, needy: [Homeless]) {
+  claim draft.extends(old draft)
+
   if not draft.target.has_dead_keys() { return }
 
   var dead_keys = draft.source.symbols()
@@ -68,6 +107,8 @@ fn make_room(edit draft: Draft, needy: [Homeless]) {
 // A dead key that has moved should still do all that it did, even for characters that have another
 // sequence. This comes last, so that it takes no place that a character needed.
 fn restore_chains(edit draft: Draft) {
+  claim draft.extends(old draft) and identical(draft.reduced.keys, old draft.reduced.keys)
+
   chains = draft.source.chains.filter(
     (chain, _) => draft.reduced.has_symbols(chain) and draft.source.has_symbols(chain)
   )
@@ -78,15 +119,29 @@ fn restore_chains(edit draft: Draft) {
 
 // `listed` has the required characters and then the preferred ones.
 pub fn relocate(edit draft: Draft, listed: [Char]) {
+  claim draft.extends(old draft)
+  claim is_full(draft.reduced, draft.source, draft.target) or every character: Char {
+    if draft.source.has_character(character) { draft.reduced.has_character(character) }
+  }
+
   waiting = priority.queue(draft, listed)
   for turn, homeless in waiting {
+    invariant draft.extends(old draft)
+    invariant every placed in waiting[..turn] { draft.reduced.has_character(placed.character) }
+
+    spec earlier = draft.reduced
+
     // Room is made for one tier at a time, so that a higher one never gives up strokes to a lower.
     if turn == 0 or waiting[turn - 1].tier != homeless.tier {
       make_room(edit draft, waiting.filter(other => other.tier == homeless.tier))
     }
 
     if not place(edit draft, homeless, waiting[turn + 1..]) { break }
+    proof keymap.keeps_characters(earlier, draft.reduced)
   }
 
+  spec unrestored = draft.reduced
   restore_chains(edit draft)
+  proof keymap.keeps_characters(old draft.reduced, unrestored)
+  proof keymap.keeps_characters(unrestored, draft.reduced)
 }
