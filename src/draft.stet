@@ -62,6 +62,23 @@ pub spec fn is_full(reduced: Keymap, source: Keymap, target: Target) -> Bool {
   has_no_free_stroke(reduced, source, target) and has_no_free_pair(reduced)
 }
 
+pub spec fn is_from(source: Keymap, symbol: Symbol) -> Bool {
+  match symbol {
+    :character(character) => source.has_character(character)
+    :dead(_) => source.has_symbol(symbol)
+  }
+}
+
+// It has only the source's dead keys and characters, and a key gains one only on an offered stroke.
+pub spec fn invents_nothing(reduced: Keymap, source: Keymap, target: Target) -> Bool {
+  keys_are_known = every stroke, symbol in reduced.keys {
+    is_from(source, symbol)
+      and (source.keys.get(stroke) == symbol or is_offered(source, target, stroke))
+  }
+
+  keys_are_known and every _, character in reduced.chains { source.has_character(character) }
+}
+
 pub type Draft {
   pub readonly source: read Keymap,
   pub readonly target: read Target,
@@ -69,6 +86,7 @@ pub type Draft {
 }
   claim keeps_what_fits(@reduced, @source, @target)
   claim stays_within(@reduced, @target)
+  claim invents_nothing(@reduced, @source, @target)
 
 pub spec fn Draft.is_free(self, stroke: Stroke) -> Bool {
   is_offered(@source, @target, stroke) and not @reduced.keys.has(stroke)
@@ -85,14 +103,14 @@ fn key_fits(target: Target, stroke: Stroke, symbol: Symbol) -> Bool {
 }
 
 fn fitting_keys(source: Keymap, target: Target) -> Keymap {
-  claim result.chains.is_empty() and stays_within(result, target)
+  claim result.chains.is_empty() and stays_within(result, target) and source.includes(result)
   claim every stroke, symbol in source.keys {
     if key_fits(target, stroke, symbol) { result.keys.get(stroke) == symbol }
   }
 
   var kept = Keymap()
   for stroke, symbol in source.keys {
-    invariant kept.chains.is_empty() and stays_within(kept, target)
+    invariant kept.chains.is_empty() and stays_within(kept, target) and source.includes(kept)
     invariant every done, bound in source.keys {
       if not _rest.has(done) and key_fits(target, done, bound) { kept.keys.get(done) == bound }
     }
@@ -111,8 +129,10 @@ pub fn Draft.new(source: Keymap, target: Target) -> Draft {
   claim identical(result.source, source) and identical(result.target, target)
 
   kept = fitting_keys(source, target)
+  proof keymap.keeps_symbols(kept, source)
   var reduced = copy kept
   for chain, character in source.chains {
+    invariant every _, made in reduced.chains { source.has_character(made) }
     invariant identical(reduced.keys, kept.keys) and stays_within(reduced, target)
     invariant every done, made in source.chains {
       if not _rest.has(done) and chain_fits(target, kept, done) { reduced.chains.get(done) == made }
@@ -125,7 +145,10 @@ pub fn Draft.new(source: Keymap, target: Target) -> Draft {
 }
 
 pub fn Draft.add_key(edit self, stroke: Stroke, symbol: Symbol) {
-  require key_fits(@target, stroke, symbol), not @reduced.keys.has(stroke)
+  proved require @is_free(stroke), is_from(@source, symbol)
+  proved require symbol is :character(_) or @target.has_dead_keys()
+  claim @extends(old self) and @reduced.has_symbol(symbol)
+  claim every chain: List<Symbol> { @can_add_chain(chain) == (old self).can_add_chain(chain) }
 
   @reduced.add_key(stroke, symbol)
 }
@@ -135,7 +158,9 @@ pub fn Draft.can_add_chain(self, chain: [Symbol]) -> Bool {
 }
 
 pub fn Draft.add_chain(edit self, chain: Chain, character: Char) {
-  require @can_add_chain(chain)
+  proved require @can_add_chain(chain), @source.has_character(character)
+  claim @extends(old self) and @reduced.chains.get(chain) == character
+  claim identical(@reduced.keys, old @reduced.keys)
 
   @reduced.add_chain(chain, character)
 }

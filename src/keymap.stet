@@ -191,3 +191,14 @@ pub proof fn keeps_characters(earlier: Keymap, later: Keymap) {
     if earlier.has_character(character) { later.has_character(character) }
   }
 }
+
+pub proof fn keeps_symbols(earlier: Keymap, later: Keymap) {
+  require later.includes(earlier)
+  claim every symbol: Symbol {
+    if earlier.has_symbol(symbol) { later.has_symbol(symbol) }
+  }
+
+  claim every chain: List<Symbol> {
+    if earlier.has_symbols(chain) { later.has_symbols(chain) }
+  }
+}

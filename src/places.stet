@@ -36,6 +36,8 @@ pub fn wish_of(draft: Draft, homeless: Homeless) -> Wish {
 }
 
 pub fn wish_of_symbol(draft: Draft, symbol: Symbol) -> Wish {
+  claim draft.source.has_symbol(symbol)
+
   old_stroke = draft.source.stroke_for(symbol) else panic("only the source's symbols move")
   if symbol is :character(character) {
     return wish_of_character(draft, character, resemblance.lookalikes(character), old_stroke)
@@ -67,6 +69,7 @@ fn Wish.distance(self, draft: Draft, key: Str) -> Int {
 
 // `later` holds the characters that are still waiting, whose keys are left for them if possible.
 pub fn best_stroke(draft: Draft, wish: Wish, later: [Homeless]) -> Stroke? {
+  claim if result is some(found) { draft.is_free(found) }
   claim if result is none {
     has_no_free_stroke(draft.reduced, draft.source, draft.target)
   }

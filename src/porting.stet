@@ -1,6 +1,8 @@
 // Ports one layout, or refuses it.
 import unicode
-import ./draft { Draft, has_fitting_sequence, is_full, keeps_what_fits, stays_within }
+import ./draft {
+  Draft, has_fitting_sequence, invents_nothing, is_full, keeps_what_fits, stays_within,
+}
 import ./inheritance { Layout }
 import ./keymap { Chain, Keymap, Stroke }
 import ./notation { character_text }
@@ -52,13 +54,14 @@ fn untypable(characters: [Char], keymap: Keymap) -> List<Char> {
 }
 
 fn arrange(layout: Layout, target: Target, first_chains: Map<Char, Chain> = Map()) -> Keymap {
+  claim invents_nothing(result, layout.keymap, target)
   claim keeps_what_fits(result, layout.keymap, target) and stays_within(result, target)
   claim is_full(result, layout.keymap, target) or every character: Char {
     if layout.keymap.has_character(character) { result.has_character(character) }
   }
 
   var draft = Draft(layout.keymap, target)
-  for character, chain in first_chains { relocation.bring_back(edit draft, chain, character, []) }
+  relocation.bring_back_all(edit draft, first_chains)
   relocation.relocate(edit draft, layout.required + layout.preferred)
   draft.reduced
 }
@@ -66,6 +69,14 @@ fn arrange(layout: Layout, target: Target, first_chains: Map<Char, Chain> = Map(
 pub fn reduce(layout: Layout, target: Target) -> Keymap {
   claim if succeeds { keeps_what_fits(result, layout.keymap, target) }
   claim if succeeds { stays_within(result, target) }
+  claim if succeeds { invents_nothing(result, layout.keymap, target) }
+
+  // It types nothing that the source couldn't.
+  claim if succeeds {
+    every character: Char {
+      if result.can_type(character) { layout.keymap.can_type(character) }
+    }
+  }
 
   // Plain and shifted letters and digits never move.
   claim if succeeds {

@@ -40,6 +40,8 @@ pub fn lacks_only_dead_keys(draft: Draft, chain: Chain) -> Bool {
 
 // `listed` has the required characters and then the preferred ones. They come first, in that order.
 pub fn queue(draft: Draft, listed: [Char]) -> List<Homeless> {
+  claim every homeless in result { draft.source.has_character(homeless.character) }
+
   // Nothing that needs a place is left out.
   claim every character: Char {
     if draft.source.has_character(character) and not draft.reduced.has_character(character) {

@@ -5,12 +5,16 @@ import ./places
 import ./priority { Homeless }
 
 fn move_symbol(edit draft: Draft, symbol: Symbol, later: [Homeless]) {
+  proved require draft.target.has_dead_keys()
   claim draft.extends(old draft)
   claim draft.reduced.has_symbol(symbol)
+  claim every chain: List<Symbol> {
+    draft.can_add_chain(chain) == (old draft).can_add_chain(chain)
+  }
 
   wish = places.wish_of_symbol(draft, symbol)
   stroke = places.best_stroke(draft, wish, later) else panic("the caller counted the free strokes")
-  draft.add_key(stroke, symbol)  // allow(slow-guard): it's a few lookups.
+  draft.add_key(stroke, symbol)
 }
 
 fn missing_symbols(draft: Draft, chain: Chain) -> Set<Symbol> {
@@ -18,23 +22,37 @@ fn missing_symbols(draft: Draft, chain: Chain) -> Set<Symbol> {
 }
 
 // Adds one of the source's chains. There have to be free strokes for the symbols that it lacks.
-pub fn bring_back(edit draft: Draft, chain: Chain, character: Char, later: [Homeless]) {
+fn bring_back(edit draft: Draft, chain: Chain, character: Char, later: [Homeless]) {
+  proved require draft.can_add_chain(chain), draft.source.has_character(character)
   claim draft.extends(old draft)
   claim draft.reduced.has_character(character)
 
   missing = missing_symbols(draft, chain)
   for symbol in missing {
     invariant draft.extends(old draft)
+    invariant draft.can_add_chain(chain)
     invariant every needed in chain { _rest.has(needed) or draft.reduced.has_symbol(needed) }
 
     move_symbol(edit draft, symbol, later)
   }
 
-  draft.add_chain(chain, character)  // allow(slow-guard): it's a few lookups.
+  draft.add_chain(chain, character)
+}
+
+// The search that chooses these chains isn't proved, so each is checked.
+pub fn bring_back_all(edit draft: Draft, chains: Map<Char, Chain>) {
+  claim draft.extends(old draft)
+
+  for character, chain in chains {
+    is_genuine = draft.source.chains.get(chain) == character and draft.source.has_symbols(chain)
+    if not is_genuine or not draft.can_add_chain(chain) { panic("the search chose a bad chain") }
+    bring_back(edit draft, chain, character, [])
+  }
 }
 
 // Moves as few dead keys as it can, and returns false if no chain can be brought back.
 fn place_by_own_chain(edit draft: Draft, homeless: Homeless, later: [Homeless]) -> Bool {
+  proved require draft.source.has_character(homeless.character)
   claim draft.extends(old draft)
   claim if result { draft.reduced.has_character(homeless.character) }
 
@@ -47,6 +65,7 @@ fn place_by_own_chain(edit draft: Draft, homeless: Homeless, later: [Homeless]) 
 }
 
 fn place_on_stroke(edit draft: Draft, homeless: Homeless, later: [Homeless]) -> Bool {
+  proved require draft.source.has_character(homeless.character)
   claim draft.extends(old draft)
   claim if result {
     draft.reduced.has_character(homeless.character)
@@ -55,11 +74,12 @@ fn place_on_stroke(edit draft: Draft, homeless: Homeless, later: [Homeless]) -> 
   }
 
   stroke = places.best_stroke(draft, places.wish_of(draft, homeless), later) else return false
-  draft.add_key(stroke, :character(homeless.character))  // allow(slow-guard): it's a few lookups.
+  draft.add_key(stroke, :character(homeless.character))
   true
 }
 
 fn place_on_pair(edit draft: Draft, homeless: Homeless) -> Bool {
+  proved require draft.source.has_character(homeless.character)
   claim draft.extends(old draft)
   claim if result {
     draft.reduced.has_character(homeless.character)
@@ -68,12 +88,13 @@ fn place_on_pair(edit draft: Draft, homeless: Homeless) -> Bool {
   }
 
   pair = places.best_pair(draft, homeless) else return false
-  draft.add_chain(pair, homeless.character)  // allow(slow-guard): it's a few lookups.
+  draft.add_chain(pair, homeless.character)
   true
 }
 
 // Returns false if there's no place left.
 fn place(edit draft: Draft, homeless: Homeless, later: [Homeless]) -> Bool {
+  proved require draft.source.has_character(homeless.character)
   claim draft.extends(old draft)
   claim if result {
     draft.reduced.has_character(homeless.character)
