@@ -1,7 +1,7 @@
 // The list of changed sequences and lost characters. It comes from comparing the two keymaps, and
 // so doesn't depend on what relocation meant to do.
 import unicode
-import ./keymap { Keymap, Stroke, Symbol }
+import ./keymap { Chain, Keymap, Stroke, Symbol }
 import ./notation { character_text, sequence_text, symbol_text }
 
 // Only a dead key that was dropped has nothing `after`. A lost character isn't listed as a change.
@@ -25,22 +25,44 @@ pub fn lost(source: Keymap, reduced: Keymap) -> Map<Char, List<Stroke>> {
   source.sequences().filter((character, _) => not remaining.has(character))
 }
 
-// Lists every way to type a chain, since each of its symbols may be on several strokes.
-fn spellings(chain: [Symbol], strokes_by_symbol: Map<Symbol, List<Stroke>>) -> List<List<Stroke>> {
-  var sequences: List<List<Stroke>> = [[]]
-  for symbol in chain {
-    choices = strokes_by_symbol.get(symbol) else return []
-    sequences = sequences.flat_map(start => choices.map(stroke => start + [stroke]))
+// `before` gave the symbol and no longer does, and `after` now gives it.
+pub spec fn Change.is_true(self, source: Keymap, reduced: Keymap) -> Bool {
+  gives(source, @before, @symbol) and not gives(reduced, @before, @symbol) and match @after {
+    some(after) => gives(reduced, after, @symbol)
+    none => @symbol is :dead(_) and every _, symbol in reduced.keys { symbol != @symbol }
   }
-
-  sequences
 }
 
-pub fn changed(source: Keymap, reduced: Keymap) -> List<Change> {
-  remaining = reduced.sequences()
-  var found = List<Change>(), strokes_by_symbol = Map<Symbol, List<Stroke>>()
+spec fn gives(keymap: Keymap, strokes: [Stroke], symbol: Symbol) -> Bool {
+  match symbol {
+    :character(character) => keymap.meaning(strokes) == character
+    :dead(_) => strokes.size == 1 and keymap.keys.get(strokes[0]) == symbol
+  }
+}
+
+fn changed_keys(
+  source: Keymap,
+  reduced: Keymap,
+  remaining: Map<Char, List<Stroke>>,
+) -> List<Change> {
+  proved require every character, strokes in remaining { reduced.meaning(strokes) == character }
+  claim every change in result { change.is_true(source, reduced) }
+  claim every stroke, symbol in source.keys {
+    reduced.keys.get(stroke) == symbol
+      or (symbol is :character(character) and not remaining.has(character))
+      or any change in result { change.before == [stroke] }
+  }
+
+  var found = List<Change>()
   for stroke, symbol in source.keys {
-    strokes_by_symbol.get_or_insert(symbol, []).push(stroke)
+    invariant every change in found { change.is_true(source, reduced) }
+    invariant every done, bound in source.keys {
+      _rest.has(done)
+        or reduced.keys.get(done) == bound
+        or (bound is :character(character) and not remaining.has(character))
+        or any change in found { change.before == [done] }
+    }
+
     if reduced.keys.get(stroke) == symbol { continue }
     after: List<Stroke>? = match symbol {
       :character(character) => remaining.get(character) else continue
@@ -50,17 +72,156 @@ pub fn changed(source: Keymap, reduced: Keymap) -> List<Change> {
     found.push(Change { symbol, before: [stroke], after })
   }
 
-  for chain, character in source.chains {
-    easiest = remaining.get(character) else continue
-    is_same_chain = reduced.chains.get(chain) == character
-    after = if is_same_chain and reduced.strokes_for(chain) is some(same) { same } else { easiest }
-    for before in spellings(chain, strokes_by_symbol) {
-      if reduced.typed(before) == character { continue }
-      found.push(Change { symbol: :character(character), before, after })
+  found
+}
+
+type StrokesBySymbol = Map<Symbol, List<Stroke>>
+
+spec fn is_index_of(index: StrokesBySymbol, keymap: Keymap) -> Bool {
+  (every symbol, strokes in index {
+    every stroke in strokes { keymap.keys.get(stroke) == symbol }
+  })
+    and every stroke, symbol in keymap.keys {
+      index.get(symbol) is some(strokes) and strokes.has(stroke)
+    }
+}
+
+fn strokes_by_symbol(keymap: Keymap) -> StrokesBySymbol {
+  claim is_index_of(result, keymap)
+
+  var index: StrokesBySymbol = Map()
+  for stroke, symbol in keymap.keys {
+    invariant every bound, strokes in index {
+      every done in strokes { keymap.keys.get(done) == bound }
+    }
+
+    invariant every done, bound in keymap.keys {
+      _rest.has(done) or (index.get(bound) is some(strokes) and strokes.has(done))
+    }
+
+    index.get_or_insert(symbol, []).push(stroke)
+  }
+
+  index
+}
+
+spec fn spells(strokes: [Stroke], chain: [Symbol], index: StrokesBySymbol) -> Bool {
+  strokes.size == chain.size and every at in 0..chain.size {
+    index.get(chain[at]) is some(choices) and choices.has(strokes[at])
+  }
+}
+
+fn extended(starts: [List<Stroke>], choices: [Stroke]) -> List<List<Stroke>> {
+  claim every strokes in result {
+    strokes.size > 0
+      and starts.has(strokes[..strokes.size - 1])
+      and choices.has(strokes[strokes.size - 1])
+  }
+
+  claim every start in starts {
+    every stroke in choices {
+      any strokes in result { strokes == start + [stroke] }
     }
   }
 
-  found
+  starts.flat_map(start => choices.map(stroke => start + [stroke]))
+}
+
+// Lists every way to type a chain, since each of its symbols may be on several strokes.
+fn spellings(chain: [Symbol], index: StrokesBySymbol) -> List<List<Stroke>> {
+  claim every strokes in result { spells(strokes, chain, index) }
+  claim every strokes: List<Stroke> {
+    if spells(strokes, chain, index) { result.has(strokes) }
+  }
+
+  var sequences: List<List<Stroke>> = [[]]
+  for at, symbol in chain {
+    invariant every strokes in sequences { spells(strokes, chain[..at], index) }
+    invariant every strokes: List<Stroke> {
+      if spells(strokes, chain[..at], index) { sequences.has(strokes) }
+    }
+
+    choices = index.get(symbol) else return []
+    longer = extended(sequences, choices)
+    prove every strokes: List<Stroke> {
+      if spells(strokes, chain[..at + 1], index) { longer.has(strokes) }
+    } by {
+      prove spells(strokes[..at], chain[..at], index)
+      prove sequences.has(strokes[..at]) and choices.has(strokes[at])
+      prove strokes == strokes[..at] + [strokes[at]]
+    }
+
+    sequences = longer
+  }
+
+  sequences
+}
+
+// Lists the ways to type one of the source's chains that no longer make its character.
+fn changed_chain(
+  source: Keymap,
+  reduced: Keymap,
+  index: StrokesBySymbol,
+  chain: Chain,
+  character: Char,
+  easiest: List<Stroke>,
+) -> List<Change> {
+  proved require is_index_of(index, source), source.chains.get(chain) == character
+  proved require reduced.meaning(easiest) == character
+  claim every change in result { change.is_true(source, reduced) }
+  claim every strokes: List<Stroke> {
+    if spells(strokes, chain, index) and reduced.meaning(strokes) != character {
+      any change in result { change.before == strokes }
+    }
+  }
+
+  is_same_chain = reduced.chains.get(chain) == character
+  after = if is_same_chain and reduced.strokes_for(chain) is some(same) { same } else { easiest }
+  prove reduced.meaning(after) == character
+  prove every strokes: List<Stroke> {
+    if spells(strokes, chain, index) { source.meaning(strokes) == character }
+  }
+
+  spellings(chain, index)
+    .filter(before => reduced.typed(before) != character)
+    .map(before => Change { symbol: :character(character), before, after })
+}
+
+pub fn changed(source: Keymap, reduced: Keymap) -> List<Change> {
+  claim every change in result { change.is_true(source, reduced) }
+
+  // Every sequence that stopped typing its character is listed, unless that character is lost.
+  claim every strokes: List<Stroke> {
+    if source.meaning(strokes) is some(character) and reduced.can_type(character) {
+      reduced.meaning(strokes) == character or any change in result { change.before == strokes }
+    }
+  }
+
+  // So is every stroke that lost its dead key.
+  claim every stroke, symbol in source.keys {
+    if symbol is :dead(_) and reduced.keys.get(stroke) != symbol {
+      any change in result { change.before == [stroke] }
+    }
+  }
+
+  remaining = reduced.sequences()
+  index = strokes_by_symbol(source)
+  var found = List<Change>()
+  for chain, character in source.chains {
+    invariant every change in found { change.is_true(source, reduced) }
+    invariant every done, made in source.chains {
+      _rest.has(done) or not remaining.has(made) or every strokes: List<Stroke> {
+        if spells(strokes, done, index) and reduced.meaning(strokes) != made {
+          any change in found { change.before == strokes }
+        }
+      }
+    }
+
+    easiest = remaining.get(character) else continue
+    found.append(changed_chain(source, reduced, index, chain, character, easiest))
+  }
+
+  changed_keys(source, reduced, remaining) + found
 }
 
 fn Change.row(self) -> List<Text> {
