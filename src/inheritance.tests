@@ -1,3 +1,4 @@
+import random
 import ./helpers { press, resolve_first }
 
 const base = "key a a A\nkey b b B\nkey x dead:x\nchain dead:x a -> á\nchain dead:x b b -> ḃ"
@@ -47,4 +48,103 @@ test "missing and circular parents" {
   expect complaint([("a", "inherit a")]) == "inheritance goes in a circle: a -> a"
   expect complaint([("a", "inherit b"), ("b", "inherit c"), ("c", "inherit b")])
     == "inheritance goes in a circle: a -> b -> c -> b"
+}
+
+// The rest compares drawn families of layouts with a model that works on the words in their files.
+
+const slots: List<Text> = [
+  "key a",
+  "key a --",
+  "key b",
+  "key c",
+  "chain dead:x a ->",
+  "chain dead:x b ->",
+  "chain dead:x b a ->",
+  "chain dead:x dead:x a ->",
+]
+
+// A file is named for its position in the family, and each entry's value completes a slot's line.
+data Sketch { parents: List<Int>, entries: Map<Text, Text>, required: Text, preferred: Text }
+
+fn draw_family(seed: u32) -> List<Sketch> {
+  var rng = random.new(seed)
+  size = 1 + rng.below(7)
+  List.filled_by(size, at => {
+    var parents = List<Int>(), entries = Map<Text, Text>()
+    for _ in 0..rng.below(min(at, 3) + 1) { parents.push(rng.below(at)) }
+
+    // This one may be missing, or close a circle.
+    if rng.below(12) == 0 { parents.push(rng.below(size + 1)) }
+
+    for slot in slots {
+      values = if slot.starts_with("key") { "a b dead:x none" } else { "1 2 none none" }
+      if rng.below(2) == 0 { entries[slot] = values.words().list()[rng.below(4)] }
+    }
+
+    lists = List.filled_by(2, _ => ["", "p", "q p", "r q r", "s"][rng.below(5)])
+    Sketch { parents, entries, required: lists[0], preferred: lists[1] }
+  })
+}
+
+fn Sketch.file_text(self) -> Text {
+  "inherit {@parents.map(parent => "{parent}").join(" ")}\n"
+    + "require {@required}\nprefer {@preferred}\n"
+    + @entries.map((slot, value) => "{slot} {value}\n").join("")
+}
+
+// Spells out every path of inheritance. Returns none if a parent is missing or a path never ends.
+fn expand(family: [Sketch], at: Int, depth: Int = 0) -> List<Int>? {
+  if depth > family.size { return none }
+  var order = List<Int>()
+  for parent in (try family.get(at)).parents { order.append(try expand(family, parent, depth + 1)) }
+  order + [at]
+}
+
+test "inheritance agrees with a model" (seed: u32) {
+  family = draw_family(seed)
+  var files = Map<Text, LayoutFile>()
+  for at, sketch in family { files["{at}"] = layout_file.parse(sketch.file_text()) }
+
+  for at in 0..family.size {
+    order = expand(family, at) else {
+      expect resolve(files, "{at}") fails _
+      continue
+    }
+
+    strongest_first = Set.of(order).keys().reversed().map(member => family[member])
+    var entries = Map<Text, Text>()
+    for slot in slots {
+      winner = strongest_first.first_where(sketch => sketch.entries.has(slot)) else continue
+      if winner.entries[slot] != "none" { entries[slot] = winner.entries[slot] }
+    }
+
+    if entries.has("chain dead:x b ->") and entries.has("chain dead:x b a ->") {
+      expect resolve(files, "{at}") fails _
+      continue
+    }
+
+    usable = Set.of(entries.values() + ["chain", "->"])
+    entries.retain(
+      (slot, _) => slot.starts_with("key") or slot.words().all(word => usable.has(word))
+    )
+
+    layout = resolve(files, "{at}")
+    keys = layout.keymap.keys.map((stroke, symbol) => {
+      (
+        "key {stroke.key}{if stroke.has_shift() { " --" } else { "" }}",
+        notation.symbol_text(symbol),
+      )
+    })
+
+    chains = layout.keymap.chains.map((chain, made) => ("chain {chain_text(chain)} ->", "{made}"))
+    expect Map.of_pairs(keys + chains) == entries
+    expect layout.required == first_mentions(strongest_first.map(sketch => sketch.required))
+    expect layout.preferred == first_mentions(strongest_first.map(sketch => sketch.preferred))
+  }
+}
+
+fn first_mentions(lists: [Text]) -> List<Char> {
+  var found = List<Char>()
+  for character in lists.join("").replace(" ", "").chars { found.push_unique(character) }
+  found
 }
