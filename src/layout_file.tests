@@ -56,3 +56,11 @@ test "a layout is written in the target's order" {
     chain dead:x # -> space
     """
 }
+
+test "characters that look like syntax, are wide, invisible or right-to-left read back the same" {
+  words = "# - > U space U+9 U+A U+A0 U+2028 U+FEFF U+5D0 U+639 漢 😀".words().list()
+  word = words[each(0..words.size)]
+  source = layout_of("key a {word} dead:x\nkey b -- {word}\nchain dead:x {word} -> {word}").keymap
+  written = layout_of(format(source, target_of("a b", 2))).keymap
+  expect written.keys == source.keys and written.chains == source.chains and source.chains.size == 1
+}

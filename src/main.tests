@@ -2,6 +2,10 @@
 import server/scenarios {
   CommandResult, check_concurrent, read_file, remove_file, run_command, write_file,
 }
+import ./helpers { layout_of, press, target_of }
+import ./keymap { Keymap, Stroke }
+import ./notation
+import ./samples { all_sequences, generate }
 
 const marker = "# Written by fewer-layers. Its next run replaces or removes this file.\n"
 const german = "inherit base\nlayers fn meta\nkey a ä ☃\nrequire ä"
@@ -123,5 +127,61 @@ test "whatever fails, a folder with a list of changes is complete" with scenario
 
     expect run_command("tiny in out").exit_code == 1
     expect results() == later
+  })
+}
+
+// Reads one layout's changes as its user would, and tries them on the layout that was written.
+fn check_changes(text: Str, source: Keymap, written: Keymap) {
+  before = all_sequences(source)
+  after = all_sequences(written)
+  lines = text.lines()
+  var listed = Set<List<Stroke>>(), lost = List<Char>()
+  for line in lines[3..] {
+    (head, tail) = line.cut_text(" -> ")
+    words = head.words().list()
+    was = press(words[2..].join(" "))
+    now = press(tail else "")
+    match (words[0], notation.parse_symbol(words[1])) {
+      ("changed", :character(made)) =>
+        expect before.get(was) == made and after.get(was) != made and after.get(now) == made
+      ("lost", :character(made)) => {
+        expect before.get(was) == made
+        expect before.all(
+          (other, same) => same != made or keymap.effort(was) <= keymap.effort(other)
+        )
+        lost.push(made)
+      }
+      (verb, dead_key) => {
+        expect was.size == 1
+          and source.keys[was[0]] == dead_key
+          and written.keys.get(was[0]) != dead_key
+        expect verb == if written.keys.values().has(dead_key) { "changed" } else { "dropped" }
+        if verb == "changed" { expect now.map(stroke => written.keys[stroke]) == [dead_key] }
+      }
+    }
+
+    expect not listed.has(was)
+    listed.add(was)
+  }
+
+  expect lost.sorted() == Set.of(before.values()).difference(Set.of(after.values())).keys().sorted()
+  expect before.all((was, made) => after.get(was) == made or lost.has(made) or listed.has(was))
+  expect lines[2].words().filter_map(word => word.to_int()) == [listed.size - lost.size, lost.size]
+}
+
+test "what changes.txt says to type works on the layout file beside it" (seed: u32) with scenarios {
+  (layout, drawn) = generate(seed)
+  layers = drawn.layers.map(notation.layer_text).join(" ")
+  target_text = "layers {layers}\nstrokes {drawn.max_strokes}\nrow a b"
+  base = "partial\n" + layout_file.format(layout.keymap, target_of("a b c", 3, "altgr fn"))
+  child = "inherit base\nprefer {layout.required.map(notation.character_text).join(" ")}"
+  scenarios.run(main, autostart: false, () => {
+    write_file("target", target_text)
+    write_file("in/base.layout", base)
+    write_file("in/drawn.layout", child)
+    expect run_command("target in out").exit_code == 0
+    written = layout_of(read_file("out/drawn.layout") else panic("no layout was written"))
+    text = read_file("out/changes.txt") else panic("no changes were written")
+    check_changes(text, layout.keymap, written.keymap)
   })
 }

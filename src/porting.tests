@@ -1,8 +1,7 @@
-import random
 import ./changes
 import ./helpers { layout_of, press, target_of }
-import ./keymap { Symbol }
 import ./layout_file
+import ./samples { all_sequences, generate }
 
 test "a layout is refused if a plain or shifted letter or digit is on a missing key" {
   cells = each("z", "-- Z", "7", "ё", "-- ٣")
@@ -31,76 +30,6 @@ test "a chain stays ignored when relocation gives its missing character a key" {
 }
 
 // The tests below port small, crowded layouts, and then try every sequence of up to three strokes.
-
-const letters: List<Text> = ["a", "A", "e", "1", "é", "É", "ß", "ế", "ø", "à", "ê", "ä"]
-const signs: List<Text> = ["@", "^", "€", "#", "U+0301", "dead:x", "dead:y", "dead:z", "--", "--"]
-
-fn pick(edit rng: random.Rng, words: [Text]) -> Text { words[rng.below(words.size)] }
-
-// The target lacks the key c, so that one has no letters.
-fn generate(seed: u32, has_stray_chains: Bool = true) -> (Layout, Target) {
-  var rng = random.new(seed), text = "layers plain shift altgr fn\n"
-  var used: List<Text> = ["dead:x", "dead:y"]
-  for key in ["a", "b", "c"] {
-    choices = if key == "c" { signs } else { letters + signs }
-    cells = List.filled_by(4, _ => pick(edit rng, choices))
-    text.add("key {key} {cells.join(" ")}\n")
-    used.extend(cells.filter(cell => cell != "--"))
-  }
-
-  var chains = List<Text>()
-  for _ in 0..rng.below(30) {
-    var chain = pick(edit rng, ["dead:x ", "dead:y ", "dead:z "])
-    for _ in 0..=rng.below(2) { chain.add("{pick(edit rng, used)} ") }
-    if chains.any(other => other.starts_with(chain) or chain.starts_with(other)) { continue }
-    text.add("chain {chain}-> {pick(edit rng, letters)}\n")
-    chains.push(chain)
-  }
-
-  // These can't be typed in the source, but relocation may give their letters keys.
-  if has_stray_chains {
-    for letter in letters.filter(each => not used.has(each)) {
-      text.add("chain dead:x {letter} -> ☃\nchain dead:y {letter} dead:y -> a\n")
-    }
-  }
-
-  var layout = layout_of(text)
-  var characters = layout.keymap.sequences().keys()
-  rng.shuffle(edit characters)
-  layout.required = characters.first_items(rng.below(10))
-  layout.preferred = characters.last_items(rng.below(4))
-  (layout, target_of("a b", 1 + rng.below(3), pick(edit rng, ["", "altgr", "alt alt+shift"])))
-}
-
-// Feeds strokes to a keymap one at a time, as an input system would, and returns what appears.
-fn play(keymap: Keymap, strokes: [Stroke]) -> List<Char> {
-  var pending = List<Symbol>(), appeared = List<Char>()
-  for stroke in strokes {
-    pending.push(keymap.keys.get(stroke) else return appeared)
-    made: Char? = if pending is [:character(direct)] { direct } else { keymap.chains.get(pending) }
-    appeared.push(made else continue)
-    pending.clear()
-  }
-
-  appeared
-}
-
-fn all_sequences(keymap: Keymap) -> Map<List<Stroke>, Char> {
-  var found = Map<List<Stroke>, Char>()
-  var unfinished: List<List<Stroke>> = [[]]
-  while unfinished.pop() is some(start) {
-    for stroke, _ in keymap.keys {
-      strokes = start + [stroke]
-      if play(keymap, strokes) is [character] {
-        found[strokes] = character
-      } else if strokes.size < 3 {
-        unfinished.push(strokes)
-      }
-    }
-  }
-
-  found
-}
 
 fn fits(target: Target, strokes: [Stroke]) -> Bool {
   strokes.size <= target.max_strokes
