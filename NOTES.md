@@ -33,3 +33,4 @@
 - The output folder holds only the latest run: earlier results that it didn't write are removed. A layout or changes.txt there that lacks the program's first-line comment stops the run.
 - changes.txt is removed first and written last, so an output folder without it is incomplete. Running again mends it.
 - Hidden files and subfolders of the layouts folder aren't read.
+- A source layout that's a link out of the layouts folder, or into the output folder, is a mistake.

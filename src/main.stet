@@ -36,11 +36,18 @@ fn read_target(path: Path) -> Target {
   target.parse(text) catch e { fail Failure.bad_input(e.in_file("{path}")) }
 }
 
-fn read_layouts(folder: Path) -> Map<Text, LayoutFile> {
+fn read_layouts(folder: Path, out: Path) -> Map<Text, LayoutFile> {
+  holds_output = io.is_within(out, folder)
   var files = Map<Text, LayoutFile>()
   for file_name in io.list_names(folder) {
     name = layout_file.name_of(file_name) else continue
     text = io.read_text("{folder}/{file_name}")
+
+    // A link can't lead out of its folder, so there's no other way for one to reach a result.
+    if holds_output and io.is_within("{folder}/{file_name}", out) {
+      fail Failure.bad_input("{folder}/{file_name} is a link into OUT, whose files get replaced")
+    }
+
     files[name] = layout_file.parse(text) catch e {
       fail Failure.bad_input(e.in_file("{folder}/{file_name}"))
     }
@@ -97,7 +104,7 @@ fn run(options: Options) -> u8 {
   }
 
   target = read_target(options.target.path())
-  results = port_all(read_layouts(options.layouts.path()), target)
+  results = port_all(read_layouts(options.layouts.path(), options.out.path()), target)
   save(options.out.path(), results)
 
   for line in results.summaries { Console.print(line) }

@@ -87,6 +87,19 @@ test "sources survive being named as the output" with scenarios {
   })
 }
 
+test "someone else's file stops the run, even if it has a result's name" with scenarios {
+  name = each("changes.txt", "de.layout", "us.layout")
+  text = each("", "# mine\n", "\n{marker}")
+  with_tool(() => {
+    expect run_command("target in out").exit_code == 0
+    write_file("out/{name}", text)
+    earlier = results()
+    expect run_command("tiny in out")
+      == mistake("out/{name} isn't from an earlier run, so nothing was written")
+    expect results() == earlier
+  })
+}
+
 test "a mistake in the input stops the run before it writes" with scenarios {
   with_tool(() => {
     expect run_command("x in out") == mistake("\"x\": no such file or folder")

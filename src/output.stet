@@ -10,6 +10,23 @@ const marker = "# Written by fewer-layers. Its next run replaces or removes this
 pub data ForeignFile { name: Text }
 
 fn earlier_results(folder: io.Folder) -> List<Text> {
+  claim if succeeds {
+    every name in result {
+      any io.Folder.read(_, read_name, _) returned bytes {
+        read_name == name and bytes.starts_with(marker)
+      }
+    }
+  }
+
+  claim if succeeds {
+    any io.Folder.list_names returned listed {
+      every name in listed {
+        result.has(name)
+          == (name == "changes.txt" or (name.ends_with(".layout") and not name.starts_with(".")))
+      }
+    }
+  }
+
   names = folder.list_names()
     .filter(name => name == changes_file or layout_file.name_of(name) is not none)
   for name in names {
@@ -22,6 +39,20 @@ fn earlier_results(folder: io.Folder) -> List<Text> {
 // `layouts` maps each file's name to its text.
 pub fn save(path: Path, layouts: Map<Text, Text>, changes: Str) {
   claim before io.Folder.remove { earlier_results returned _ }
+  claim before io.Folder.remove(_, name, _) {
+    name == changes_file or any earlier_results returned names { names.has(name) }
+  }
+
+  // No earlier result outlives a run that finishes, unless that run wrote it again.
+  claim if succeeds {
+    every name: Text {
+      not (any earlier_results returned names { names.has(name) })
+        or io.Folder.remove(path: name) returned _
+        or io.Folder.save(path: name) returned _
+    }
+  }
+
+  claim before io.Folder.save(_, name, _, _, _) { name == changes_file or layouts.has(name) }
   claim before io.Folder.save { earlier_results returned _ }
   claim never uses files except [
     files.read,
@@ -37,10 +68,19 @@ pub fn save(path: Path, layouts: Map<Text, Text>, changes: Str) {
 
   // The list of changes goes first and comes back last, so a folder that has one is complete.
   folder.remove(changes_file)
-  for name in earlier {
+  for at, name in earlier {
+    invariant every done in earlier[..at] {
+      done == changes_file or layouts.has(done) or io.Folder.remove(path: done) returned _
+    }
+
     if name != changes_file and not layouts.has(name) { folder.remove(name) }
   }
 
-  for name, text in layouts { folder.save(name, marker + text) }
+  for name, text in layouts {
+    invariant every done, _ in layouts { _rest.has(done) or io.Folder.save(path: done) returned _ }
+
+    folder.save(name, marker + text)
+  }
+
   folder.save(changes_file, marker + changes)
 }

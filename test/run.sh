@@ -34,6 +34,25 @@ ln -s layouts link
 expect_exit 2 "$PROGRAM" target layouts link
 expect_text err 'different folders'
 
+# A source that's a link to an earlier result isn't replaced or removed along with the results.
+mkdir linked
+echo 'key a a A' > linked/us.layout
+for results in inner ../outer; do
+  expect_exit 0 "$PROGRAM" target linked "linked/$results"
+  mv "linked/$results/us.layout" "linked/$results/kept.layout"
+  ln -s "$results/kept.layout" linked/kept.layout
+  expect_exit 2 "$PROGRAM" target linked "linked/$results"
+  expect_text err 'linked/kept.layout'
+  expect_text linked/kept.layout 'key a'
+  rm linked/kept.layout
+done
+
+# Nor is a source written through a link among the results.
+mkdir trap
+ln -s ../linked/us.layout trap/us.layout
+expect_exit 3 "$PROGRAM" target linked trap
+test "$(cat linked/us.layout)" = 'key a a A'
+
 expect_exit 2 "$PROGRAM" missing layouts new/reduced
 expect_text err 'no such file or folder'
 
