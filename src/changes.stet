@@ -136,7 +136,6 @@ fn spellings(chain: [Symbol], index: StrokesBySymbol) -> List<List<Stroke>> {
 
   var sequences: List<List<Stroke>> = [[]]
   for at, symbol in chain {
-    invariant every strokes in sequences { spells(strokes, chain[..at], index) }
     invariant every strokes: List<Stroke> {
       if spells(strokes, chain[..at], index) { sequences.has(strokes) }
     }
@@ -147,8 +146,6 @@ fn spellings(chain: [Symbol], index: StrokesBySymbol) -> List<List<Stroke>> {
       if spells(strokes, chain[..at + 1], index) { longer.has(strokes) }
     } by {
       prove spells(strokes[..at], chain[..at], index)
-      prove sequences.has(strokes[..at]) and choices.has(strokes[at])
-      prove strokes == strokes[..at] + [strokes[at]]
     }
 
     sequences = longer

@@ -119,7 +119,6 @@ fn unambiguous_keymap(keys: Map<Stroke, Symbol>, chains: Map<List<Symbol>, Char>
 
   var combined = Keymap()
   for stroke, symbol in keys {
-    invariant combined.chains.is_empty()
     invariant every other: Stroke {
       combined.keys.get(other) == if _rest.has(other) { none } else { keys.get(other) }
     }
@@ -129,7 +128,6 @@ fn unambiguous_keymap(keys: Map<Stroke, Symbol>, chains: Map<List<Symbol>, Char>
 
   spec keyed = combined
   for chain, character in chains {
-    invariant identical(combined.keys, keyed.keys)
     invariant every other: List<Symbol> { combined.has_symbols(other) == keyed.has_symbols(other) }
     invariant every other: List<Symbol> {
       combined.chains.get(other)

@@ -55,7 +55,13 @@ pub fn queue(draft: Draft, listed: [Char]) -> List<Homeless> {
   kept = draft.reduced.sequences()
   var source_chains = chains_by_character(draft.source)
   var waiting = List<Homeless>()
-  for character, sequence in draft.source.sequences() {
+  sequences = draft.source.sequences()
+  for character, sequence in sequences {
+    // Each character that has been looked at is either kept or waiting.
+    invariant every done, _ in sequences {
+      _rest.has(done) or kept.has(done) or any homeless in waiting { homeless.character == done }
+    }
+
     if kept.has(character) { continue }
     tier = tier_of(character, ranks.has(character))
     chains = source_chains.swap_remove(character) else []

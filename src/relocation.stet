@@ -29,8 +29,6 @@ fn bring_back(edit draft: Draft, chain: Chain, character: Char, later: [Homeless
 
   missing = missing_symbols(draft, chain)
   for symbol in missing {
-    invariant draft.extends(old draft)
-    invariant draft.can_add_chain(chain)
     invariant every needed in chain { _rest.has(needed) or draft.reduced.has_symbol(needed) }
 
     move_symbol(edit draft, symbol, later)
