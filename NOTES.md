@@ -5,6 +5,7 @@
 - **What can the recovery screen do?** SPEC.md doesn't say, so a target file gives its keys, its layers and its longest sequence.
 - **What if a plain or shifted letter or digit is on a key that the target lacks?** It can neither stay nor move, so the layout is refused. Dropping the letter could lock someone out.
 - **Can a character be several code points?** Here it's one. A key that types a whole string is a mistake in the layout.
+- **How long may the program look for room for required characters?** With `strokes` 3 or more, trying every arrangement can take exponential time. It gives up after two million steps, about half a second, and refuses the layout.
 
 ## Rules that must always hold
 1. My plain and shifted letters and digits are where they always were.
@@ -14,6 +15,9 @@
 5. A written layout never needs a key, a layer or a longer sequence than the recovery screen has.
 6. No character goes missing without being listed, or while there's still a free place for it.
 7. A run never damages my source layouts, and leaves no old copy of a layout that it refused.
+8. A refusal's reason is true. If it says that no place is left, no arrangement had room for my required characters.
+9. If a sequence of mine stopped working, changes.txt gives one that works, or says that its character is lost.
+10. A written layout types nothing that its source couldn't.
 
 ## Other rules
 - Letters and digits are those of any script: Unicode's categories L and Nd.
@@ -27,7 +31,7 @@
 - A dead key that fits stays, even if none of its chains do. If the target has no dead keys, its stroke becomes free.
 - If places are too few for the listed characters, for ASCII or for the rest, the source's dead keys get free strokes just before that group chooses, to open more pairs.
 - A character that isn't required can take a stroke ahead of the listed ones, if the search for room brings back a required character's chain that needs it.
-- That search gives up after two million steps. Its refusal then says "gave up", and not "no place is left". Both name the required characters that the first attempt left out.
+- If that search is cut short, the refusal says "gave up", and not "no place is left". Both name the required characters that the first attempt left out.
 - A small letter avoids shifted layers, and a character that can't have a key that it resembles avoids those that others are waiting for.
 - A lost character is listed once, with its easiest old sequence.
 - The output folder holds only the latest run: earlier results that it didn't write are removed. A layout or changes.txt there that lacks the program's first-line comment stops the run.

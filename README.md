@@ -53,16 +53,43 @@ If none is left, the character is lost.
 If that happens to a required character, there may still be room, since chains of three or more symbols can share their first two. So the program searches for long chains of the source's that would make room, brings those back first, and starts again. The layout is refused if there are none, or if there are too many choices to try, and the reason says which.
 
 ## What's proved and what's tested
-Proved, of any resolved layout and the reduced one that's made from it:
+The proofs begin with the files as they've been parsed, and end before the results are turned into text.
+
+**A reduced layout.** It's proved that:
 - Plain and shifted letters and digits are on the same strokes as before.
 - A sequence has at most one result, and one that types a character never begins another.
 - Every sequence that fits the target types what it did before.
-- Every required character can be typed.
 - No key, layer or length of sequence is used that the target lacks.
+- It types no character that the source couldn't, and has no dead key that the source lacks. No stroke is added on the space bar, or on a key that the source doesn't use.
+- No character is lost while any other stroke is empty, or a pair that begins with a dead key is unused. A different arrangement might still lose fewer.
+
+That every required character can be typed is checked on every run, and it's proved that no layout gets past that check.
+
+**A refusal.** It's proved that:
+- A layout is accepted if its plain and shifted letters and digits can stay, and each required character has a sequence that fits.
+- A letter or digit that "may not move" is plain or shifted, and on a stroke that the target lacks.
+- The characters that "the source can't type" are exactly the required ones that it can't.
+- Those for which "no place is left", or the search "gave up", are required and have no sequence that fits. An attempt that used up every place left them out.
+
+That no other arrangement would have held them, when no place is left, is only tested. The tests use small layouts, with `strokes` from 1 to 4. If the search gave up, there may be such an arrangement. That can only happen if `strokes` is 3 or more.
+
+**The list of changes.** It's proved that:
+- Each old sequence gave its character or dead key and no longer does, and the new one gives it. A dropped dead key is on no key.
+- Every sequence that stopped typing its character is listed, unless the character is lost. So is every stroke that lost its dead key.
 - The lost characters are exactly those that could be typed before and can't be now.
 
-Those proofs rely on a check, made each time something is placed, that the place is free and within the target. If it failed, the program would stop before writing anything.
+**Inheritance.** It's proved that:
+- A layout is made from itself, all its ancestors and no other file. Each applies once, after its own parents.
+- The last of those to mention a stroke or a chain decides it, and a chain with a symbol that's on no key is left out.
+- A character is required just if one of those files requires it.
 
-It's also proved that the output folder is checked for other people's files before any file is replaced or removed. That the check recognizes them is only tested.
+That a later parent overrides an earlier one, the order of the required list, the preferred list and which families count as mistakes are only tested, against a model.
 
-Also only tested: reading and writing the files, inheritance, priority and resemblance, the list of changed sequences, that a layout is refused or a character lost for lack of room only when there is none, and runs that overlap or crash.
+**The output folder.** It's proved that:
+- Before any file is replaced or removed, each layout and changes.txt there has been seen to begin with the program's comment.
+- No other file is removed.
+- A run that finishes writing has removed or rewritten every one of them.
+
+**Checked as it runs.** If the search for room chose a chain that can't be brought back, or the program miscounted the free places, it would stop before writing anything.
+
+**Also only tested:** parsing the files and spelling the results, that the command writes the right results and none for a refused layout, priority and resemblance, links between the folders, and runs that overlap or crash. One test runs the command on drawn layouts, and tries each line of changes.txt on the layout file beside it.
