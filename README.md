@@ -61,12 +61,12 @@ The proofs begin with the files as they've been parsed, and end before the resul
 - Every sequence that fits the target types what it did before.
 - No key, layer or length of sequence is used that the target lacks.
 - It types no character that the source couldn't, and has no dead key that the source lacks. No stroke is added on the space bar, or on a key that the source doesn't use.
-- No character is lost while any other stroke is empty, or a pair that begins with a dead key is unused. A different arrangement might still lose fewer.
+- No character is lost while one of the target's other strokes is empty, or a pair that begins with a dead key is unused. A different arrangement might still lose fewer.
 
 That every required character can be typed is checked on every run, and it's proved that no layout gets past that check.
 
 **A refusal.** It's proved that:
-- A layout is accepted if its plain and shifted letters and digits can stay, and each required character has a sequence that fits.
+- A layout is never refused if its plain and shifted letters and digits can stay, and each required character has a sequence that fits.
 - A letter or digit that "may not move" is plain or shifted, and on a stroke that the target lacks.
 - The characters that "the source can't type" are exactly the required ones that it can't.
 - Those for which "no place is left", or the search "gave up", are required and have no sequence that fits. An attempt that used up every place left them out.
