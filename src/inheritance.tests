@@ -21,6 +21,18 @@ test "a later parent wins, but not with what it only inherited from a shared anc
   expect resolved.typed(press("a")) == '1' and resolved.typed(press("b")) == '3'
 }
 
+test "a parent doesn't pass on what it overrode, even if an earlier parent shares its ancestor" {
+  earlier = each("qwertz", "swiss")
+  resolved = resolve_first([
+    ("child", "inherit {earlier} de"),
+    ("de", "inherit latin qwertz"),
+    ("swiss", "inherit qwertz"),
+    ("qwertz", "key y z\nchain dead:x a -> ä"),
+    ("latin", "key a a\nkey x dead:x\nkey y y\nchain dead:x a -> á"),
+  ]).keymap
+  expect resolved.typed(press("y")) == 'z' and resolved.typed(press("x a")) == 'ä'
+}
+
 test "lists add up, with the layout's own first" {
   layout = resolve_first([
     ("child", "inherit base\nrequire c b\nprefer y"),
