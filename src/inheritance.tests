@@ -62,7 +62,7 @@ test "missing and circular parents" {
     == "inheritance goes in a circle: a -> b -> c -> b"
 }
 
-// The rest compares drawn families of layouts with a model that works on the words in their files.
+// The rest draws families of layouts.
 
 const slots: List<Text> = [
   "key a",
@@ -104,6 +104,34 @@ fn Sketch.file_text(self) -> Text {
     + @entries.map((slot, value) => "{slot} {value}\n").join("")
 }
 
+fn parse_family(family: [Sketch]) -> Map<Text, LayoutFile> {
+  var files = Map<Text, LayoutFile>()
+  for at, sketch in family { files["{at}"] = layout_file.parse(sketch.file_text()) }
+  files
+}
+
+// This holds whatever the order among parents is, so it knows nothing of that.
+test "what a layout doesn't say itself, it does as one of its parents does" (seed: u32) {
+  // Few families have the shape that's hard, so each seed draws many.
+  for turn in 0..20 {
+    files = parse_family(draw_family(seed +% u32(turn)))
+    for name, file in files {
+      child = resolve(files, name) catch _ { continue }
+      parents = file.parents.map(parent => resolve(files, parent).keymap) catch _ { continue }
+      for stroke, symbol in child.keymap.keys {
+        expect file.keys.has(stroke) or parents.any(parent => parent.keys.get(stroke) == symbol)
+      }
+
+      for chain, made in child.keymap.chains {
+        expect file.chains.has(chain)
+          or parents.any(
+            parent => parent.chains.get(chain) == made or not parent.has_symbols(chain)
+          )
+      }
+    }
+  }
+}
+
 // Spells out every path of inheritance. Returns none if a parent is missing or a path never ends.
 fn expand(family: [Sketch], at: Int, depth: Int = 0) -> List<Int>? {
   if depth > family.size { return none }
@@ -114,9 +142,7 @@ fn expand(family: [Sketch], at: Int, depth: Int = 0) -> List<Int>? {
 
 test "inheritance agrees with a model" (seed: u32) {
   family = draw_family(seed)
-  var files = Map<Text, LayoutFile>()
-  for at, sketch in family { files["{at}"] = layout_file.parse(sketch.file_text()) }
-
+  files = parse_family(family)
   for at in 0..family.size {
     order = expand(family, at) else {
       expect resolve(files, "{at}") fails _
