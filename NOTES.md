@@ -18,12 +18,13 @@
 8. A refusal's reason is true. If it says that no place is left, no arrangement had room for my required characters.
 9. If a sequence of mine stopped working, changes.txt gives one that works, or says that its character is lost.
 10. A written layout types nothing that its source couldn't.
+11. A stroke or a chain that my layout doesn't mention does what it does in one of its parents.
 
 ## Other rules
 - Letters and digits are those of any script: Unicode's categories L and Nd.
 - A sequence with two results in one file is a mistake, and so is a chain that begins another once inheritance is resolved, even if neither can be typed. The run stops at the first mistake.
-- An ancestor that's reached twice applies only once, before everything that inherits from it.
-- Required and preferred lists are inherited and can't be shortened. A layout's own entries come before its ancestors'.
+- An ancestor that two parents share counts as the earlier parent's, so the later one can't bring back a line that the earlier overrode.
+- Required and preferred lists are inherited and can't be shortened. A layout's own entries come before its ancestors', and a later parent's before an earlier one's.
 - A required character that even the source can't type refuses the layout. A preferred one is ignored, and so is a chain with a symbol that's on no key.
 - Among unlisted characters, those that a moved dead key would bring back go first, then those that were easier to type, and then lower code points.
 - A free place is an empty stroke, or an unused pair that begins with a dead key. No dead key or longer sequence is invented.

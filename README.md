@@ -30,7 +30,7 @@ The arguments are a target file, a folder of `NAME.layout` files, and an output 
 ## A layout
 | Line | Meaning |
 |-|-|
-| `inherit latin accents` | Start from these layouts in the same folder. A later one overrides an earlier, and this file overrides them all. |
+| `inherit latin accents` | Start from these layouts in the same folder. A later one overrides an earlier, except with what it has from an ancestor that they share. This file overrides them all. |
 | `partial` | This file is only for inheriting, and isn't ported. |
 | `layers plain shift altgr+shift` | The columns of the `key` lines below. At first they're `plain shift`. |
 | `key e e E dead:acute` | A key's name, and what it does on each layer. `--` leaves a layer as it's inherited, and `none` empties it. |
@@ -79,11 +79,12 @@ That no other arrangement would have held them, when no place is left, is only t
 - The lost characters are exactly those that could be typed before and can't be now.
 
 **Inheritance.** It's proved that:
-- A layout is made from itself, all its ancestors and no other file. Each applies once, after its own parents.
-- The last of those to mention a stroke or a chain decides it, and a chain with a symbol that's on no key is left out.
+- A layout is made from itself, all its ancestors and no other file.
+- A file's own line decides a stroke or a chain. If it has none, it follows the last parent that has one, passing over a line from an ancestor that an earlier parent shares.
+- A chain with a symbol that's on no key is left out.
 - A character is required just if one of those files requires it.
 
-That a later parent overrides an earlier one, the order of the required list, the preferred list and which families count as mistakes are only tested, against a model.
+The order of the required list, the preferred list and which families count as mistakes are only tested, against a model.
 
 **The output folder.** It's proved that:
 - Before any file is replaced or removed, each layout and changes.txt there has been seen to begin with the program's comment.

@@ -2,15 +2,10 @@
 import ./keymap { Keymap, Stroke, Symbol }
 import ./layout_file { LayoutFile }
 import ./notation { chain_text, mistake }
+import ./precedence { has_parents_first, is_lineage }
 
 // Each list has its most important character first.
 pub data Layout { keymap: Keymap, required: List<Char>, preferred: List<Char> }
-
-spec fn has_parents_first(files: Map<Text, LayoutFile>, names: [Text]) -> Bool {
-  every at, name in names {
-    files.get(name) is some(file) and every parent in file.parents { names[..at].has(parent) }
-  }
-}
 
 spec fn has_heir(files: Map<Text, LayoutFile>, names: [Text], ancestor: Text) -> Bool {
   any heir in names { files.get(heir) is some(file) and file.parents.has(ancestor) }
@@ -60,14 +55,9 @@ fn visit(files: Map<Text, LayoutFile>, name: Str, edit path: Set<Text>, edit ord
   order.add(name)
 }
 
-// Lists a layout after all of its ancestors. Each comes only once, so that a grandparent that two
-// parents share doesn't undo what the first of them changed.
+// Lists a layout after all of its ancestors. Each comes only once.
 fn lineage(files: Map<Text, LayoutFile>, name: Str) -> List<Text> {
-  claim if succeeds { result.last() == name and has_parents_first(files, result) }
-  claim if succeeds {
-    every at, each in result { not result[..at].has(each) }
-  }
-
+  claim if succeeds { result.last() == name and is_lineage(files, result) }
   claim if succeeds {
     every each in result { each == name or has_heir(files, result, each) }
   }
@@ -77,23 +67,89 @@ fn lineage(files: Map<Text, LayoutFile>, name: Str) -> List<Text> {
   order.keys()
 }
 
-fn overlay<K: Key + Copy + Owned, V: Copy + Owned>(edit inherited: Map<K, V>, changes: Map<K, V?>) {
+// For each stroke or chain, lists the files that mention it.
+fn rivals_by_key<K: Key + Copy + Owned, V: Copy + Owned>(
+  names: [Text],
+  lines: Map<Text, Map<K, V>>,
+) -> Map<K, List<Text>> {
+  proved require every name in names { lines.has(name) }
   claim every key: K {
-    inherited.get(key) == if changes.has(key) { changes[key] } else { (old inherited).get(key) }
+    rivals = names.filter(name => lines[name].has(key))
+    if rivals.is_empty() { not result.has(key) } else { result.get(key) == rivals }
   }
 
-  for key, change in changes {
-    invariant every other: K {
-      inherited.get(other)
-        == if changes.has(other) and not _rest.has(other) {
-          changes[other]
-        } else {
-          (old inherited).get(other)
-        }
+  var found = Map<K, List<Text>>()
+  for at, name in names {
+    invariant every key: K {
+      rivals = names[..at].filter(done => lines[done].has(key))
+      if rivals.is_empty() { not found.has(key) } else { found.get(key) == rivals }
     }
 
-    if change is some(value) { inherited[key] = value } else { inherited.swap_remove(key) }
+    own = lines[name]
+    for key, _ in own {
+      invariant every other: K {
+        earlier = names[..at].filter(done => lines[done].has(other))
+        if own.has(other) and not _rest.has(other) {
+          found.get(other) == earlier + [name]
+        } else if earlier.is_empty() {
+          not found.has(other)
+        } else {
+          found.get(other) == earlier
+        }
+      }
+
+      found.get_or_insert(key, []).push(name)
+    }
   }
+
+  found
+}
+
+// `value` is what the deciding file gives `key`, or none if no file mentions it.
+spec fn is_inherited<K: Key + Copy + Owned, V: Copy + Owned + Equal>(
+  files: Map<Text, LayoutFile>,
+  names: [Text],
+  lines: Map<Text, Map<K, V?>>,
+  key: K,
+  value: V?,
+) -> Bool {
+  rivals = names.filter(name => lines.get(name) is some(own) and own.has(key))
+  if rivals.is_empty() { return value is none }
+  is_lineage(files, names)
+    and precedence.author(files, names, rivals) is some(author)
+    and lines.get(author) is some(own)
+    and own.has(key)
+    and value == own[key]
+}
+
+// `lines` has the strokes, or else the chains, of each file in `names`.
+fn combine<K: Key + Copy + Owned, V: Copy + Owned + Equal>(
+  files: Map<Text, LayoutFile>,
+  names: [Text],
+  lines: Map<Text, Map<K, V?>>,
+) -> Map<K, V> {
+  proved require is_lineage(files, names), every name in names { lines.has(name) }
+  claim every key: K { is_inherited(files, names, lines, key, result.get(key)) }
+
+  // Most entries come from the same few files, so each set of rivals is only judged once.
+  var authors = Map<List<Text>, Text?>(), combined = Map<K, V>()
+  contests = rivals_by_key(names, lines)
+  for key, rivals in contests {
+    invariant every judged, winner in authors { winner == precedence.author(files, names, judged) }
+    invariant every other: K {
+      if _rest.has(other) {
+        not combined.has(other)
+      } else {
+        is_inherited(files, names, lines, other, combined.get(other))
+      }
+    }
+
+    if not authors.has(rivals) { authors[rivals] = precedence.author(files, names, rivals) }
+    author = authors[rivals] else panic("a layout inherits what an ancestor mentions")
+    if lines[author][key] is some(value) { combined[key] = value }
+  }
+
+  combined
 }
 
 fn unambiguous_keymap(keys: Map<Stroke, Symbol>, chains: Map<List<Symbol>, Char>) -> Keymap {
@@ -140,35 +196,41 @@ fn unambiguous_keymap(keys: Map<Stroke, Symbol>, chains: Map<List<Symbol>, Char>
   combined
 }
 
-// What the last of the named files that mentions this stroke gives it.
-spec fn latest_symbol(files: Map<Text, LayoutFile>, names: [Text], stroke: Stroke) -> Symbol? {
-  name = names.last() else return none
-  if files.get(name) is some(file) and file.keys.has(stroke) { return file.keys[stroke] }
-  latest_symbol(files, names[..names.size - 1], stroke)
+fn key_lines(files: Map<Text, LayoutFile>, names: [Text]) -> Map<Text, Map<Stroke, Symbol?>> {
+  claim every name in names { result.get(name) == files[name].keys }
+
+  Map.of(names, name => (name, files[name].keys))
 }
 
-spec fn latest_result(files: Map<Text, LayoutFile>, names: [Text], chain: List<Symbol>) -> Char? {
-  name = names.last() else return none
-  if files.get(name) is some(file) and file.chains.has(chain) { return file.chains[chain] }
-  latest_result(files, names[..names.size - 1], chain)
+fn chain_lines(files: Map<Text, LayoutFile>, names: [Text]) -> Map<Text, Map<List<Symbol>, Char?>> {
+  claim every name in names { result.get(name) == files[name].chains }
+
+  Map.of(names, name => (name, files[name].chains))
 }
 
 pub fn resolve(files: Map<Text, LayoutFile>, name: Str) -> Layout {
   require files.has(name)
 
-  // The last file in the lineage that mentions a stroke decides what it does.
+  // A stroke does what the file that decides it says.
   claim if succeeds {
+    names = lineage(files, name)
+    lines = key_lines(files, names)
     every stroke: Stroke {
-      result.keymap.keys.get(stroke) == latest_symbol(files, lineage(files, name), stroke)
+      is_inherited(files, names, lines, stroke, result.keymap.keys.get(stroke))
     }
   }
 
   // The same goes for a chain, except that it's ignored if one of its symbols is on no key.
   claim if succeeds {
+    names = lineage(files, name)
+    lines = chain_lines(files, names)
     every chain: List<Symbol> {
-      latest = latest_result(files, lineage(files, name), chain)
-      result.keymap.chains.get(chain)
-        == if result.keymap.has_symbols(chain) { latest } else { none }
+      made = result.keymap.chains.get(chain)
+      if result.keymap.has_symbols(chain) {
+        is_inherited(files, names, lines, chain, made)
+      } else {
+        made is none
+      }
     }
   }
 
@@ -181,19 +243,8 @@ pub fn resolve(files: Map<Text, LayoutFile>, name: Str) -> Layout {
   }
 
   names = lineage(files, name)
-  var keys = Map<Stroke, Symbol>(), chains = Map<List<Symbol>, Char>()
-  for at, ancestor in names {
-    invariant every stroke: Stroke {
-      keys.get(stroke) == latest_symbol(files, names[..at], stroke)
-    }
-
-    invariant every chain: List<Symbol> {
-      chains.get(chain) == latest_result(files, names[..at], chain)
-    }
-
-    overlay(edit keys, files[ancestor].keys)
-    overlay(edit chains, files[ancestor].chains)
-  }
+  keys = combine(files, names, key_lines(files, names))
+  chains = combine(files, names, chain_lines(files, names))
 
   var required = Set<Char>(), preferred = Set<Char>()
   for at, ancestor in reverse names {

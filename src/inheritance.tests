@@ -140,6 +140,20 @@ fn expand(family: [Sketch], at: Int, depth: Int = 0) -> List<Int>? {
   order + [at]
 }
 
+// The member whose line decides a slot. A parent is passed over if an earlier one has that member.
+fn decider(family: [Sketch], at: Int, slot: Str) -> Int? {
+  if family[at].entries.has(slot) { return at }
+  parents = family[at].parents
+  for turn, parent in reverse parents {
+    member = decider(family, parent, slot) else continue
+    if not parents[..turn].any(earlier => expand(family, earlier)?.has(member) == true) {
+      return member
+    }
+  }
+
+  none
+}
+
 test "inheritance agrees with a model" (seed: u32) {
   family = draw_family(seed)
   files = parse_family(family)
@@ -152,7 +166,7 @@ test "inheritance agrees with a model" (seed: u32) {
     strongest_first = Set.of(order).keys().reversed().map(member => family[member])
     var entries = Map<Text, Text>()
     for slot in slots {
-      winner = strongest_first.first_where(sketch => sketch.entries.has(slot)) else continue
+      winner = family[decider(family, at, slot) else continue]
       if winner.entries[slot] != "none" { entries[slot] = winner.entries[slot] }
     }
 
