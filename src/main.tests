@@ -67,6 +67,14 @@ test "a refusal names the letter that can't stay, or what the source can't type"
   })
 }
 
+test "a comment ends at a carriage return, and doesn't hide the required list" with scenarios {
+  with_tool(() => {
+    write_file("in/us.layout", "# American\rinherit base\rrequire b\r")
+    expect run_command("target in out").stderr
+      == "us: refused: the source can't type these required characters: b\n"
+  })
+}
+
 test "a deleted source's result is removed, but other files are left alone" with scenarios {
   with_tool(() => {
     expect run_command("target in out").exit_code == 0
