@@ -32,3 +32,41 @@ test "comments and blank lines are skipped, but count toward a mistake's line" {
     fail mistake("{keyword}/{words.join("/")}")
   }) fails Mistake { message: "key/3/#", line: some(3) }
 }
+
+fn statements(text: Str) -> List<Text> {
+  var found = List<Text>()
+  each_statement(text, (keyword, words) => found.push("{keyword}/{words.join("/")}"))
+  found
+}
+
+type Line = comment | indented_comment | statement
+type Ending = lf | cr_lf | cr
+
+test "every statement is read and numbered, however the lines end" (lines: List<(Line, Ending)>) {
+  var text = "", expected = List<Text>()
+  for at, (line, ending) in lines {
+    text.add(match line {
+      :comment => "# key a"
+      :indented_comment => "\t#"
+      :statement => "key {at} #"
+    })
+
+    text.add(match ending {
+      :lf => "\n"
+      :cr_lf => "\r\n"
+      :cr => "\r"
+    })
+
+    if line == :statement { expected.push("key/{at}/#") }
+  }
+
+  expect statements(text) == expected
+  each_statement("{text}end", (keyword, _) => {
+    if keyword == "end" { fail mistake("") }
+  }) catch e {
+    expect e.line == lines.size + 1
+    return
+  }
+
+  panic("the last line wasn't read")
+}
