@@ -21,6 +21,7 @@
 11. A stroke or a chain that my layout doesn't mention does what it does in one of its parents.
 
 ## Other rules
+- A line of an input file ends at LF, CR LF or CR.
 - Letters and digits are those of any script: Unicode's categories L and Nd.
 - A sequence with two results in one file is a mistake, and so is a chain that begins another once inheritance is resolved, even if neither can be typed. The run stops at the first mistake.
 - An ancestor that two parents share counts as the earlier parent's, so the later one can't bring back a line that the earlier overrode.

@@ -14,7 +14,8 @@ pub fn Mistake.in_file(self, file: Str) -> Text {
 // Passes on each line's first word and its other words, and adds the line's number to a mistake.
 // Only a whole line can be a comment, since # is also a character that keys type.
 pub fn each_statement(text: Str, handle: fn(Str, [Str]) fails Mistake) {
-  for index, line in text.trim_prefix("\u{feff}").lines() {
+  unix_text = text.trim_prefix("\u{feff}").replace("\r\n", "\n").replace("\r", "\n")
+  for index, line in unix_text.lines() {
     words = line.words().list()
     if words.is_empty() or words[0].starts_with("#") { continue }
     handle(words[0], words[1..]) catch e { fail Mistake { ..e, line: index + 1 } }
