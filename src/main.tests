@@ -85,6 +85,16 @@ test "a deleted source's result is removed, but other files are left alone" with
   })
 }
 
+test "a subfolder isn't read, even if it's named like a layout" with scenarios {
+  with_tool(() => {
+    first = run_command("target in in/reduced.layout")
+    expect first.exit_code == 0
+    expect run_command("target in in/reduced.layout") == first
+    write_file("in/old.layout/us.layout", "not a layout")
+    expect run_command("target in out") == first
+  })
+}
+
 test "sources survive being named as the output" with scenarios {
   with_tool(() => {
     expect run_command("target in out").exit_code == 0
