@@ -41,6 +41,8 @@ fn read_layouts(folder: Path, out: Path) -> Map<Text, LayoutFile> {
   var files = Map<Text, LayoutFile>()
   for file_name in io.list_names(folder) {
     name = layout_file.name_of(file_name) else continue
+    if io.stat("{folder}/{file_name}")?.kind == :folder { continue }
+
     text = io.read_text("{folder}/{file_name}")
 
     // A link can't lead out of its folder, so there's no other way for one to reach a result.
