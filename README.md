@@ -89,7 +89,7 @@ The order of the required list, the preferred list and which families count as m
 **The output folder.** It's proved that:
 - Before any file is replaced or removed, each layout and changes.txt there has been seen to begin with the program's comment.
 - No other file is removed.
-- A run that finishes writing has removed or rewritten every one of them.
+- A run that finishes writing has removed or rewritten every one of them, and has saved changes.txt and a file for each result.
 
 **Checked as it runs.** If the search for room chose a chain that can't be brought back, or the program miscounted the free places, it would stop before writing anything.
 

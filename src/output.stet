@@ -43,6 +43,15 @@ pub fn save(path: Path, layouts: Map<Text, Text>, changes: Str) {
     name == changes_file or any earlier_results returned names { names.has(name) }
   }
 
+  // A run that finishes has looked for earlier results, and saved every layout and the changes.
+  claim if succeeds {
+    earlier_results returned _ and io.Folder.save(path: changes_file) returned _
+  }
+
+  claim if succeeds {
+    every name, _ in layouts { io.Folder.save(path: name) returned _ }
+  }
+
   // No earlier result outlives a run that finishes, unless that run wrote it again.
   claim if succeeds {
     every name: Text {
