@@ -3,9 +3,13 @@
 ## Open questions
 - **Which file formats does the team use?** SPEC.md names none, so the program has a small text format of its own (see README.md). XKB, KLC or CLDR layouts have to be converted first.
 - **What can the recovery screen do?** SPEC.md doesn't say, so a target file gives its keys, its layers and its longest sequence.
-- **What if a plain or shifted letter or digit is on a key that the target lacks?** It can neither stay nor move, so the layout is refused. Dropping the letter could lock someone out.
+- **What if a plain or shifted letter or digit is on a key that the target lacks?** It can neither stay nor move, so the layout is refused. Dropping the letter could lock someone out. That's so even if another key has it too, as with a keypad's digits, where the spare could be dropped instead.
 - **Can a character be several code points?** Here it's one. A key that types a whole string is a mistake in the layout.
 - **How long may the program look for room for required characters?** With `strokes` 3 or more, trying every arrangement can take exponential time. It gives up after two million steps, about half a second, and refuses the layout.
+- **May changes.txt give a chain's alternatives on one line?** It has a line for each way to type a chain. Those multiply, and are tried even if nothing changed: 20 letters that each have two strokes give a million lines, and take 5 GB of memory. A form such as `a|caps+shift+a` would cure that, but would change the file for whoever reads it.
+- **Should losing fewer characters outrank priority?** A required character takes the last free stroke even if a dead key there would have saved `@` as well. And the search for room in long chains serves only required characters, so a preferred one can be lost that would have fit.
+- **May a required character go on the space bar, or on a key that the source doesn't use?** Now the layout is refused sooner, and "no place is left" doesn't count those strokes.
+- **Should a layout that's probably a slip be reported?** An empty file is written as a layout that types nothing, and a chain whose dead key is misspelled is ignored. Both exit with 0.
 
 ## Rules that must always hold
 1. My plain and shifted letters and digits are where they always were.

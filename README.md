@@ -17,7 +17,8 @@ The arguments are a target file, a folder of `NAME.layout` files, and an output 
 | 0 | Every layout was written. Characters that aren't required may have been lost. |
 | 1 | Some layouts were refused, with reasons. The others were written. |
 | 2 | The input or the command line has a mistake. Nothing was written. |
-| 3 | The output couldn't be written. |
+| 3 | The output folder couldn't be written. |
+| 101 | The program met a bug of its own, or wrote the folder but couldn't print its summary. |
 
 ## The target
     layers plain shift altgr
@@ -91,6 +92,6 @@ The order of the required list, the preferred list and which families count as m
 - No other file is removed.
 - A run that finishes writing has removed or rewritten every one of them, and has saved changes.txt and a file for each result.
 
-**Checked as it runs.** If the search for room chose a chain that can't be brought back, or the program miscounted the free places, it would stop before writing anything.
+**Checked as it runs.** If inheritance found no line for something that an ancestor mentions, the search for room chose a chain that can't be brought back, or the program miscounted the free places, it would stop before writing anything.
 
 **Also only tested:** parsing the files and spelling the results, that the command writes the right results and none for a refused layout, priority and resemblance, links between the folders, and runs that overlap or crash. One test runs the command on drawn layouts, and tries each line of changes.txt on the layout file beside it.
