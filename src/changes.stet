@@ -136,6 +136,7 @@ fn spellings(chain: [Symbol], index: StrokesBySymbol) -> List<List<Stroke>> {
 
   var sequences: List<List<Stroke>> = [[]]
   for at, symbol in chain {
+    // Every way to type the symbols so far is there.
     invariant every strokes: List<Stroke> {
       if spells(strokes, chain[..at], index) { sequences.has(strokes) }
     }
