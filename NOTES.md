@@ -1,15 +1,9 @@
 # Notes
 
 ## Open questions
-- **Which file formats does the team use?** SPEC.md names none, so the program has a small text format of its own (see README.md). XKB, KLC or CLDR layouts have to be converted first.
-- **What can the recovery screen do?** SPEC.md doesn't say, so a target file gives its keys, its layers and its longest sequence.
 - **What if a plain or shifted letter or digit is on a key that the target lacks?** It can neither stay nor move, so the layout is refused. Dropping the letter could lock someone out. That's so even if another key has it too, as with a keypad's digits, where the spare could be dropped instead.
-- **Can a character be several code points?** Here it's one. A key that types a whole string is a mistake in the layout.
-- **How long may the program look for room for required characters?** With `strokes` 3 or more, trying every arrangement can take exponential time. It gives up after two million steps, about half a second, and refuses the layout.
 - **May changes.txt give a chain's alternatives on one line?** It has a line for each way to type a chain. Those multiply, and are tried even if nothing changed: 20 letters that each have two strokes give a million lines, and take 5 GB of memory. A form such as `a|caps+shift+a` would cure that, but would change the file for whoever reads it.
-- **Should losing fewer characters outrank priority?** A required character takes the last free stroke even if a dead key there would have saved `@` as well. And the search for room in long chains serves only required characters, so a preferred one can be lost that would have fit.
-- **May a required character go on the space bar, or on a key that the source doesn't use?** Now the layout is refused sooner, and "no place is left" doesn't count those strokes.
-- **Should a layout that's probably a slip be reported?** An empty file is written as a layout that types nothing, and a chain whose dead key is misspelled is ignored. Both exit with 0.
+- **Should a layout that's probably a slip be reported?** An empty file is written as a layout that types nothing, and the run exits with 0.
 
 ## Rules that must always hold
 1. My plain and shifted letters and digits are where they always were.
@@ -25,19 +19,23 @@
 11. A stroke or a chain that my layout doesn't mention does what it does in one of its parents.
 
 ## Other rules
+- The program reads only its own formats, and knows the recovery screen only from the target file. XKB, KLC or CLDR layouts have to be converted first.
+- A character is one code point. A key that types a whole string is a mistake in the layout.
 - A line of an input file ends at LF, CR LF or CR.
 - Letters and digits are those of any script: Unicode's categories L and Nd.
 - A sequence with two results in one file is a mistake, and so is a chain that begins another once inheritance is resolved, even if neither can be typed. The run stops at the first mistake.
 - An ancestor that two parents share counts as the earlier parent's, so the later one can't bring back a line that the earlier overrode.
 - Required and preferred lists are inherited and can't be shortened. A layout's own entries come before its ancestors', and a later parent's before an earlier one's.
-- A required character that even the source can't type refuses the layout. A preferred one is ignored, and so is a chain with a symbol that's on no key.
+- A required character that even the source can't type refuses the layout. A preferred one is ignored.
+- A chain with a symbol that's on no key is ignored, since shared accent tables depend on that. A required list is the guard against a misspelled one.
+- Priority outranks losing fewer characters: a required character takes the last free stroke even if a dead key there would have saved others too. The search for room serves only required characters.
 - Among unlisted characters, those that a moved dead key would bring back go first, then those that were easier to type, and then lower code points.
 - A free place is an empty stroke, or an unused pair that begins with a dead key. No dead key or longer sequence is invented.
-- No stroke is added on the space bar, or on a key that the source layout doesn't use.
+- No stroke is added on the space bar, or on a key that the source layout doesn't use, even to avoid a refusal. "No place is left" doesn't count those strokes.
 - A dead key that fits stays, even if none of its chains do. If the target has no dead keys, its stroke becomes free.
 - If places are too few for the listed characters, for ASCII or for the rest, the source's dead keys get free strokes just before that group chooses, to open more pairs.
 - A character that isn't required can take a stroke ahead of the listed ones, if the search for room brings back a required character's chain that needs it.
-- If that search is cut short, the refusal says "gave up", and not "no place is left". Both name the required characters that the first attempt left out.
+- That search gives up after two million steps. The refusal then says "gave up", and not "no place is left". Both name the required characters that the first attempt left out.
 - A small letter avoids shifted layers, and a character that can't have a key that it resembles avoids those that others are waiting for.
 - A lost character is listed once, with its easiest old sequence.
 - The output folder holds only the latest run: earlier results that it didn't write are removed. A layout or changes.txt there that lacks the program's first-line comment stops the run.
