@@ -67,6 +67,23 @@ test "a refusal names the letter that can't stay, or what the source can't type"
   })
 }
 
+test "a spare letter or digit is dropped, and listed as a change" with scenarios {
+  scenarios.run(main, autostart: false, () => {
+    write_file("target", "layers plain shift altgr\nstrokes 2\nrow 1 a b\n")
+    write_file("in/colemak.layout", "key iso z Z\nkey b z Z\n")
+    write_file("in/fr.layout", "key kp1 1\nkey 1 & 1\n")
+    write_file("in/us.layout", "key 1 1 !\nkey kp1 1\n")
+    colemak = "colemak: 2 sequences changed, 0 characters lost\n"
+    fr = "fr: 1 sequence changed, 0 characters lost\n"
+    us = "us: 1 sequence changed, 0 characters lost\n"
+    expect run_command("target in out") == CommandResult { stdout: colemak + fr + us }
+    expect read_file("out/changes.txt")
+      == "{marker}\n{colemak}changed  Z  shift+iso  -> shift+b\nchanged  z  iso        -> b\n"
+        + "\n{fr}changed  1  kp1  -> shift+1\n"
+        + "\n{us}changed  1  kp1  -> 1\n"
+  })
+}
+
 test "a comment ends at a carriage return, and doesn't hide the required list" with scenarios {
   with_tool(() => {
     write_file("in/us.layout", "# American\rinherit base\rrequire b\r")

@@ -8,6 +8,22 @@ test "a layout is refused if a plain or shifted letter or digit is on a missing 
   expect reduce(layout_of("key a a\nkey z {cells}"), target_of("a", 1)) fails :would_move(_, _)
 }
 
+test "a copy on another layer, from a chain or in the other case doesn't make a spare" {
+  layout = layout_of("""
+    layers plain shift altgr
+    key iso z Z
+    key b z ! Z
+    key a dead:x
+    chain dead:x z -> Z
+    """)
+  expect reduce(layout, target_of("a b", 2)) fails :would_move('Z', Stroke { key: "iso", .. })
+}
+
+test "a digit isn't a spare if the target lacks both of its keys" {
+  layout = layout_of("key a a\nkey 1 1\nkey kp1 1")
+  expect reduce(layout, target_of("a", 1)) fails :would_move('1', _)
+}
+
 test "anything else may be on a missing key" {
   layout = layout_of("layers plain shift altgr\nkey a a\nkey z < dead:x é")
   expect reduce(layout, target_of("a", 1)).typed(press("a")) == 'a'
