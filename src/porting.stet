@@ -4,7 +4,7 @@ import ./draft {
   Draft, has_fitting_sequence, invents_nothing, is_full, keeps_what_fits, stays_within,
 }
 import ./inheritance { Layout }
-import ./keymap { Chain, Keymap, Stroke }
+import ./keymap { Chain, Keymap, Stroke, Symbol }
 import ./notation { character_text }
 import ./packing
 import ./relocation
@@ -34,12 +34,20 @@ fn is_anchored(character: Char, stroke: Stroke) -> Bool {
     and (unicode.is_letter(character) or unicode.is_digit(character))
 }
 
-// A plain or shifted letter or digit is on a stroke that the target lacks.
-spec fn is_stranded(source: Keymap, target: Target, stroke: Stroke) -> Bool {
+// The character is a letter or digit, and the source has it on this plain or shifted stroke.
+spec fn is_home(source: Keymap, stroke: Stroke, character: Char) -> Bool {
   (stroke.layer.is_empty() or stroke.layer == ["shift"])
-    and source.keys.get(stroke) is some(:character(character))
+    and source.keys.get(stroke) == Symbol.character(character)
     and (unicode.is_letter(character) or unicode.is_digit(character))
-    and not (target.keys.has(stroke.key) and target.layers.has(stroke.layer))
+}
+
+// It's a plain or shifted letter or digit, and the target lacks every one of its homes.
+spec fn is_stranded(source: Keymap, target: Target, stroke: Stroke) -> Bool {
+  source.keys.get(stroke) is some(:character(character))
+    and is_home(source, stroke, character)
+    and every home, _ in source.keys {
+      if is_home(source, home, character) { not target.has_stroke(home) }
+    }
 }
 
 fn untypable(characters: [Char], keymap: Keymap) -> List<Char> {
@@ -78,13 +86,24 @@ pub fn reduce(layout: Layout, target: Target) -> Keymap {
     }
   }
 
-  // Plain and shifted letters and digits never move.
+  // Plain and shifted letters and digits stay on every stroke that the target has.
   claim if succeeds {
     every stroke, symbol in layout.keymap.keys {
-      if (stroke.layer.is_empty() or stroke.layer == ["shift"])
-          and symbol is :character(character)
-          and (unicode.is_letter(character) or unicode.is_digit(character)) {
+      if symbol is :character(character)
+          and is_home(layout.keymap, stroke, character)
+          and target.has_stroke(stroke) {
         result.meaning([stroke]) == character
+      }
+    }
+  }
+
+  // Each of them is still on a plain or shifted stroke where it always was.
+  claim if succeeds {
+    every stroke, symbol in layout.keymap.keys {
+      if symbol is :character(character) and is_home(layout.keymap, stroke, character) {
+        any home, _ in layout.keymap.keys {
+          is_home(layout.keymap, home, character) and result.meaning([home]) == character
+        }
       }
     }
   }

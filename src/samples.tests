@@ -10,15 +10,16 @@ const signs: List<Text> = ["@", "^", "€", "#", "U+0301", "dead:x", "dead:y", "
 
 fn pick(edit rng: random.Rng, words: [Text]) -> Text { words[rng.below(words.size)] }
 
-// The target lacks the key c, so that one has no letters.
+// The target lacks the key c, so its only letters are spares.
 pub fn generate(seed: u32, has_stray_chains: Bool = true) -> (Layout, Target) {
   var rng = random.new(seed), text = "layers plain shift altgr fn\n"
-  var used: List<Text> = ["dead:x", "dead:y"]
+  var used: List<Text> = ["dead:x", "dead:y"], spares = List<Text>()
   for key in ["a", "b", "c"] {
-    choices = if key == "c" { signs } else { letters + signs }
+    choices = if key == "c" { spares + signs } else { letters + signs }
     cells = List.filled_by(4, _ => pick(edit rng, choices))
     text.add("key {key} {cells.join(" ")}\n")
     used.extend(cells.filter(cell => cell != "--"))
+    spares.extend(cells[..2])
   }
 
   var chains = List<Text>()
