@@ -1,12 +1,11 @@
 # Notes
 
 ## Open questions
-- **What if a plain or shifted letter or digit is on a key that the target lacks?** It can neither stay nor move, so the layout is refused. Dropping the letter could lock someone out. That's so even if another key has it too, as with a keypad's digits, where the spare could be dropped instead.
 - **May changes.txt give a chain's alternatives on one line?** It has a line for each way to type a chain. Those multiply, and are tried even if nothing changed: 20 letters that each have two strokes give a million lines, and take 5 GB of memory. A form such as `a|caps+shift+a` would cure that, but would change the file for whoever reads it.
 - **Should a layout that's probably a slip be reported?** An empty file is written as a layout that types nothing, and the run exits with 0.
 
 ## Rules that must always hold
-1. My plain and shifted letters and digits are where they always were.
+1. Every plain or shifted letter or digit on a key that the target has stays there, and a written layout types each of my plain and shifted letters and digits on a plain or shifted stroke where it always was.
 2. Each key sequence has exactly one result. None types a character and also begins a longer sequence.
 3. A sequence that fits the recovery screen still types what it did. Nothing that's relocated displaces it.
 4. If a layout is written, I can type every character on its required list.

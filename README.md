@@ -43,6 +43,8 @@ The arguments are a target file, a folder of `NAME.layout` files, and an output 
 Write a character as itself, as `U+00E9`, or as `space`. You choose the names of keys, modifiers and dead keys, from `a`-`z`, `0`-`9` and `_`. A reduced layout has only `layers`, `key` and `chain` lines.
 
 ## Where characters go
+Plain and shifted letters and digits never move, so one that's on a key that the target lacks refuses the layout, unless it's a spare. It's a spare if the source has the same character, plain or shifted, on a key that the target has, as with a keypad's digits. A copy on another layer, from a chain or in the other case doesn't count. A spare is dropped, and listed as `changed  1  kp1  -> 1`.
+
 Only a character with no sequence that fits is given a place. The required ones choose first and then the preferred, in the order listed. Next comes ASCII, and then the rest. Each takes the first of these that it can:
 
 1. Its own chain, with the dead keys moved to free strokes. A character that had a stroke of its own tries step 2 first.
@@ -57,7 +59,7 @@ If that happens to a required character, there may still be room, since chains o
 The proofs begin with the files as they've been parsed, and end before the results are turned into text.
 
 **A reduced layout.** It's proved that:
-- Plain and shifted letters and digits are on the same strokes as before.
+- Plain and shifted letters and digits stay on every stroke that the target has, and each is still on a plain or shifted stroke where it was.
 - A sequence has at most one result, and one that types a character never begins another.
 - Every sequence that fits the target types what it did before.
 - No key, layer or length of sequence is used that the target lacks.
@@ -67,8 +69,8 @@ The proofs begin with the files as they've been parsed, and end before the resul
 That every required character can be typed is checked on every run, and it's proved that no layout gets past that check.
 
 **A refusal.** It's proved that:
-- A layout is never refused if its plain and shifted letters and digits can stay, and each required character has a sequence that fits.
-- A letter or digit that "may not move" is plain or shifted, and on a stroke that the target lacks.
+- A layout is never refused if its plain and shifted letters and digits can stay or are spares, and each required character has a sequence that fits.
+- A letter or digit that "may not move" is plain or shifted, is on a stroke that the target lacks, and isn't a spare.
 - The characters that "the source can't type" are exactly the required ones that it can't.
 - Those for which "no place is left", or the search "gave up", are required and have no sequence that fits. An attempt that used up every place left them out.
 

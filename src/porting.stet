@@ -11,7 +11,7 @@ import ./relocation
 import ./target { Target }
 
 pub type Refusal =
-  // A plain or shifted letter or digit is on a key that the target lacks.
+  // A plain or shifted letter or digit is on a key that the target lacks, and isn't a spare.
   | would_move(Char, Stroke)
   | not_in_source(List<Char>)  // Even the source can't type these required characters.
   | no_room(List<Char>)        // No place was left for these required characters.
@@ -48,6 +48,31 @@ spec fn is_stranded(source: Keymap, target: Target, stroke: Stroke) -> Bool {
     and every home, _ in source.keys {
       if is_home(source, home, character) { not target.has_stroke(home) }
     }
+}
+
+// Passes over spares, which are plain or shifted on one of the target's keys too.
+fn first_stranded(source: Keymap, target: Target) -> (Char, Stroke)? {
+  claim match result {
+    some((character, stroke)) =>
+      is_home(source, stroke, character) and is_stranded(source, target, stroke)
+    none => every stroke, _ in source.keys { not is_stranded(source, target, stroke) }
+  }
+
+  anchored = source.keys.filter(
+    (stroke, symbol) => symbol is :character(character) and is_anchored(character, stroke)
+  )
+  staying = Set.of(anchored.filter((stroke, _) => target.has_stroke(stroke)).values())
+  prove every stroke, symbol in source.keys {
+    if is_stranded(source, target, stroke) { anchored.has(stroke) and not staying.has(symbol) }
+  }
+
+  for stroke, symbol in anchored {
+    invariant every done, _ in anchored { _rest.has(done) or not is_stranded(source, target, done) }
+
+    if symbol is :character(character) and not staying.has(symbol) { return (character, stroke) }
+  }
+
+  none
 }
 
 fn untypable(characters: [Char], keymap: Keymap) -> List<Char> {
@@ -156,11 +181,8 @@ pub fn reduce(layout: Layout, target: Target) -> Keymap {
       and every character in named { not arrange(layout, target).can_type(character) }
   }
 
-  for stroke, symbol in layout.keymap.keys {
-    :character(character) = symbol else continue
-    if is_anchored(character, stroke) and not target.has_stroke(stroke) {
-      fail Refusal.would_move(character, stroke)
-    }
+  if first_stranded(layout.keymap, target) is some((character, stroke)) {
+    fail Refusal.would_move(character, stroke)
   }
 
   absent = untypable(layout.required, layout.keymap)
