@@ -84,6 +84,22 @@ test "a spare letter or digit is dropped, and listed as a change" with scenarios
   })
 }
 
+test "a layout that would type nothing is refused, and loses its old copy" with scenarios {
+  text = each("", "key a dead:x", "key k1 ! ?", "inherit base\nkey a none none")
+  strokes = each(1, 2)
+  with_tool(() => {
+    expect run_command("target in out").exit_code == 0
+    write_file("target", "layers plain shift altgr\nstrokes {strokes}\nrow a b\n")
+    write_file("in/de.layout", text)
+    write_file("in/empty.layout", "partial\n")
+    de = "de: refused: it would type nothing\n"
+    us = "us: 0 sequences changed, 0 characters lost\n"
+    expect run_command("target in out") == CommandResult { exit_code: 1, stdout: us, stderr: de }
+    expect read_file("out/de.layout") is none and read_file("out/us.layout") is not none
+    expect read_file("out/changes.txt") == "{marker}\n{de}\n{us}"
+  })
+}
+
 test "a comment ends at a carriage return, and doesn't hide the required list" with scenarios {
   with_tool(() => {
     write_file("in/us.layout", "# American\rinherit base\rrequire b\r")

@@ -39,6 +39,18 @@ test "a layout is refused sooner than displace a character that fits" {
   expect reduce(layout, target_of("a", 2)) fails :no_room(['ä'])
 }
 
+test "a layout that would type nothing is refused for another reason, if there is one" {
+  target = target_of("a b", 2)
+  expect reduce(layout_of("require a"), target) fails :not_in_source(['a'])
+  expect reduce(layout_of("key z z"), target) fails :would_move('z', _)
+  expect reduce(layout_of("key z !\nrequire !"), target) fails :no_room(['!'])
+}
+
+test "one character is enough, even from a chain or in a new place" {
+  text = each("chain dead:x dead:x -> ^", "key z ^")
+  expect reduce(layout_of("key a dead:x\n{text}"), target_of("a b", 2)).sequences().keys() == ['^']
+}
+
 test "a chain stays ignored when relocation gives its missing character a key" {
   chains = "chain dead:x dead:x a -> ä\nchain dead:x ä -> ǟ"
   reduced = reduce(layout_of("key a a A\nkey b dead:x\n{chains}"), target_of("a b", 2))
