@@ -104,6 +104,11 @@ pub fn reduce(layout: Layout, target: Target) -> Keymap {
   claim if succeeds { stays_within(result, target) }
   claim if succeeds { invents_nothing(result, layout.keymap, target) }
 
+  // Someone can type on it.
+  claim if succeeds {
+    any character: Char { result.can_type(character) }
+  }
+
   // It types nothing that the source couldn't.
   claim if succeeds {
     every character: Char {
