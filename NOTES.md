@@ -2,7 +2,6 @@
 
 ## Open questions
 - **May changes.txt give a chain's alternatives on one line?** It has a line for each way to type a chain. Those multiply, and are tried even if nothing changed: 20 letters that each have two strokes give a million lines, and take 5 GB of memory. A form such as `a|caps+shift+a` would cure that, but would change the file for whoever reads it.
-- **Should a layout that's probably a slip be reported?** An empty file is written as a layout that types nothing, and the run exits with 0.
 
 ## Rules that must always hold
 1. Every plain or shifted letter or digit on a key that the target has stays there, and a written layout types each of my plain and shifted letters and digits on a plain or shifted stroke where it always was.
@@ -16,6 +15,7 @@
 9. If a sequence of mine stopped working, changes.txt gives one that works, or says that its character is lost.
 10. A written layout types nothing that its source couldn't.
 11. A stroke or a chain that my layout doesn't mention does what it does in one of its parents.
+12. A written layout types at least one character.
 
 ## Other rules
 - The program reads only its own formats, and knows the recovery screen only from the target file. XKB, KLC or CLDR layouts have to be converted first.

@@ -55,11 +55,14 @@ If none is left, the character is lost.
 
 If that happens to a required character, there may still be room, since chains of three or more symbols can share their first two. So the program searches for long chains of the source's that would make room, brings those back first, and starts again. The layout is refused if there are none, or if there are too many choices to try, and the reason says which.
 
+A layout whose reduced form would type no character is refused too. If no other reason applies, the reason is "it would type nothing". A `partial` file may type nothing.
+
 ## What's proved and what's tested
 The proofs begin with the files as they've been parsed, and end before the results are turned into text.
 
 **A reduced layout.** It's proved that:
 - Plain and shifted letters and digits stay on every stroke that the target has, and each is still on a plain or shifted stroke where it was.
+- It types at least one character.
 - A sequence has at most one result, and one that types a character never begins another.
 - Every sequence that fits the target types what it did before.
 - No key, layer or length of sequence is used that the target lacks.
@@ -69,10 +72,11 @@ The proofs begin with the files as they've been parsed, and end before the resul
 That every required character can be typed is checked on every run, and it's proved that no layout gets past that check.
 
 **A refusal.** It's proved that:
-- A layout is never refused if its plain and shifted letters and digits can stay or are spares, and each required character has a sequence that fits.
+- A layout is never refused if its plain and shifted letters and digits can stay or are spares, some character has a sequence that fits, and each required one does.
 - A letter or digit that "may not move" is plain or shifted, is on a stroke that the target lacks, and isn't a spare.
 - The characters that "the source can't type" are exactly the required ones that it can't.
 - Those for which "no place is left", or the search "gave up", are required and have no sequence that fits. An attempt that used up every place left them out.
+- If "it would type nothing", no other reason applies, and no character could be typed even after relocation.
 
 That no other arrangement would have held them, when no place is left, is only tested. The tests use small layouts, with `strokes` from 1 to 4. If the search gave up, there may be such an arrangement. That can only happen if `strokes` is 3 or more.
 

@@ -16,6 +16,7 @@ pub type Refusal =
   | not_in_source(List<Char>)  // Even the source can't type these required characters.
   | no_room(List<Char>)        // No place was left for these required characters.
   | gave_up(List<Char>)        // The same, but another arrangement might have had room for them.
+  | types_nothing
 
 pub fn Refusal.reason(self) -> Text {
   match self {
@@ -26,6 +27,7 @@ pub fn Refusal.reason(self) -> Text {
     :no_room(characters) =>
       "no place is left for these required characters: {characters.map(character_text).join(" ")}"
     :gave_up(characters) => "gave up looking for places for these required characters: {characters.map(character_text).join(" ")}"
+    :types_nothing => "it would type nothing"
   }
 }
 
@@ -152,8 +154,10 @@ pub fn reduce(layout: Layout, target: Target) -> Keymap {
     }
   }
 
-  // A layout that needs no new place for a letter, a digit or a required character isn't refused.
+  // A layout that needs no new place for a letter, a digit or a required character isn't refused,
+  // so long as some sequence fits.
   claim succeeds
+    or (every character: Char { not has_fitting_sequence(layout.keymap, target, character) })
     or (any stroke, _ in layout.keymap.keys { is_stranded(layout.keymap, target, stroke) })
     or any character in layout.required {
       not has_fitting_sequence(layout.keymap, target, character)
@@ -186,6 +190,13 @@ pub fn reduce(layout: Layout, target: Target) -> Keymap {
       and every character in named { not arrange(layout, target).can_type(character) }
   }
 
+  // No other reason applies, and nothing could be typed even after relocation.
+  claim if fails Refusal(:types_nothing) {
+    layout.required.is_empty()
+      and (every stroke, _ in layout.keymap.keys { not is_stranded(layout.keymap, target, stroke) })
+      and every character: Char { not arrange(layout, target).can_type(character) }
+  }
+
   if first_stranded(layout.keymap, target) is some((character, stroke)) {
     fail Refusal.would_move(character, stroke)
   }
@@ -195,13 +206,20 @@ pub fn reduce(layout: Layout, target: Target) -> Keymap {
 
   reduced = arrange(layout, target)
   unplaced = untypable(layout.required, reduced)
-  if unplaced.is_empty() { return reduced }
+  if unplaced.is_empty() {
+    if reduced.sequences().is_empty() { fail Refusal.types_nothing }
+    return reduced
+  }
 
+  prove layout.required.has(unplaced[0])
+  prove not has_fitting_sequence(layout.keymap, target, unplaced[0])
+  prove is_full(reduced, layout.keymap, target)
   chains = packing.find_chains(Draft(layout.keymap, target), layout.required) catch _ {
     fail Refusal.gave_up(unplaced)
   }
 
   packed = arrange(layout, target, chains else fail Refusal.no_room(unplaced))
   if not untypable(layout.required, packed).is_empty() { panic("the search counted the places") }
+  prove packed.can_type(unplaced[0])
   packed
 }
