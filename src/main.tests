@@ -100,6 +100,17 @@ test "a layout that would type nothing is refused, and loses its old copy" with 
   })
 }
 
+test "a chain that can be typed in millions of ways gets one line" with scenarios {
+  scenarios.run(main, autostart: false, () => {
+    write_file("target", "layers plain shift altgr\nstrokes 2\nrow 1 a b\n")
+    write_file("in/x.layout", "key a a A\nkey b dead:x dead:x\nchain {"dead:x ".repeat(24)}a -> ä")
+    summary = "x: 1 sequence changed, 0 characters lost\n"
+    expect run_command("target in out") == CommandResult { stdout: summary }
+    expect read_file("out/changes.txt")
+      == "{marker}\n{summary}changed  ä  {"b|shift+b ".repeat(24)}a  -> altgr+a\n"
+  })
+}
+
 test "a comment ends at a carriage return, and doesn't hide the required list" with scenarios {
   with_tool(() => {
     write_file("in/us.layout", "# American\rinherit base\rrequire b\r")
