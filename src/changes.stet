@@ -202,6 +202,9 @@ pub fn changed(source: Keymap, reduced: Keymap) -> List<Change> {
     }
   }
 
+  // The list grows no faster than the layout, however many ways there are to type a chain.
+  claim result.size <= source.keys.size + 100 * source.chains.size
+
   remaining = reduced.sequences()
   index = strokes_by_symbol(source)
   var found = List<Change>()

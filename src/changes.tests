@@ -1,4 +1,6 @@
-import ./helpers { layout_of }
+import random
+import ./helpers { layout_of, press, target_of }
+import ./porting
 
 const source = """
   layers plain shift fn
@@ -49,4 +51,51 @@ test "a chain whose dead key is on two strokes is listed for both" {
   after = layout_of("{keys}key e -- ẽ").keymap
   expect changed(before, after).map(change => sequence_text(change.before))
     == ["1 e e", "shift+1 e e"]
+}
+
+// Each way to type a chain is tried, and this returns the old sequences that its lines should have.
+fn expected_lines(before: Keymap, after: Keymap, chain: [Symbol]) -> List<Text> {
+  var ways: List<Text> = [""], alternatives = List<Text>()
+  for symbol in chain {
+    strokes = before.keys.filter((_, bound) => bound == symbol).keys().map(notation.stroke_text)
+    ways = ways.flat_map(start => strokes.map(stroke => "{start} {stroke}"))
+    alternatives.push(strokes.sorted().join("|"))
+  }
+
+  made = before.chains[chain]
+  broken = ways.filter(way => after.typed(press(way)) != made)
+  if broken.is_empty() or not after.sequences().has(made) { return [] }
+  if ways.size > 100 { [alternatives.join(" ")] } else { broken.map(way => "{way.trim()}") }
+}
+
+test "a chain's lines match a model that tries every way to type it" (seed: u32) {
+  symbols = ["dead:x", "dead:y", "!", "?"]
+  var rng = random.new(seed), text = "layers plain shift altgr fn\nkey a a\n"
+  for key in ["d", "b", "c"] {
+    text.add("key {key} {List.filled_by(2 + rng.below(3), _ => symbols[rng.below(4)]).join(" ")}\n")
+  }
+
+  for start in ["dead:x !", "dead:x dead:x", "dead:y dead:x"] {
+    rest = List.filled_by(rng.below(4), _ => symbols[rng.below(4)])
+    text.add("chain {start} {rest.join(" ")} -> {["ä", "ö"][rng.below(2)]}\n")
+  }
+
+  layout = layout_of(text)
+  keys = ["a b c", "a b c d"][rng.below(2)]
+  layers = ["", "altgr", "altgr fn"][rng.below(3)]
+  written = porting.reduce(layout, target_of(keys, [1, 2, 4, 5, 6][rng.below(5)], layers))
+
+  var listed = List<Text>()
+  details = report(layout.keymap, written).details
+  for line in details.lines() {
+    (head, some(now)) = line.cut_text(" -> ") else continue
+    words = head.words().list()
+    if words.size == 3 { continue }  // It's about a key.
+    expect written.typed(press(now)) == notation.parse_character(words[1])
+    listed.push(words[2..].join(" "))
+  }
+
+  chains = layout.keymap.chains.keys()
+  expect listed.sorted()
+    == chains.flat_map(chain => expected_lines(layout.keymap, written, chain)).sorted()
 }
