@@ -1,7 +1,7 @@
 # Notes
 
 ## Open questions
-- **May changes.txt give a chain's alternatives on one line?** It has a line for each way to type a chain. Those multiply, and are tried even if nothing changed: 20 letters that each have two strokes give a million lines, and take 5 GB of memory. A form such as `a|caps+shift+a` would cure that, but would change the file for whoever reads it.
+None.
 
 ## Rules that must always hold
 1. Every plain or shifted letter or digit on a key that the target has stays there, and a written layout types each of my plain and shifted letters and digits on a plain or shifted stroke where it always was.
@@ -12,7 +12,7 @@
 6. No character goes missing without being listed, or while there's still a free place for it.
 7. A run never damages my source layouts, and leaves no old copy of a layout that it refused.
 8. A refusal's reason is true. If it says that no place is left, no arrangement had room for my required characters.
-9. If a sequence of mine stopped working, changes.txt gives one that works, or says that its character is lost.
+9. If a sequence of mine stopped working, a line of changes.txt covers it and gives one that works, or says that its character is lost, however many ways there were to type it.
 10. A written layout types nothing that its source couldn't.
 11. A stroke or a chain that my layout doesn't mention does what it does in one of its parents.
 12. A written layout types at least one character.

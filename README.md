@@ -12,6 +12,12 @@ The arguments are a target file, a folder of `NAME.layout` files, and an output 
     dropped  dead:hook   level5+h
     lost     ☃           level5+s
 
+A chain gets a line for each way of typing it that stopped working. But if the source can type it in more than 100 ways, it gets one line at most, which counts as one sequence in the summary:
+
+    changed  ä  b|fn+b b|fn+b b|fn+b b|fn+b b|fn+b b|fn+b b|fn+b a  -> b b b b b b b a
+
+For each symbol in turn, that gives all of its strokes in the source, sorted as text and joined by `|`. The line is there if at least one of those ways no longer types the character, and the character isn't lost. Some of the ways that it covers may still work.
+
 | Exit code | Meaning |
 |-|-|
 | 0 | Every layout was written. Characters that aren't required may have been lost. |
@@ -81,9 +87,13 @@ That every required character can be typed is checked on every run, and it's pro
 That no other arrangement would have held them, when no place is left, is only tested. The tests use small layouts, with `strokes` from 1 to 4. If the search gave up, there may be such an arrangement. That can only happen if `strokes` is 3 or more.
 
 **The list of changes.** It's proved that:
-- Each old sequence gave its character or dead key and no longer does, and the new one gives it. A dropped dead key is on no key.
-- Every sequence that stopped typing its character is listed, unless the character is lost. So is every stroke that lost its dead key.
+- Each old sequence that has its own line gave its character or dead key and no longer does. Each new one gives it, and a dropped dead key is on no key.
+- A line with `|` covers more than 100 ways. They all typed its character, and at least one no longer does.
+- Every sequence that stopped typing its character is covered by a line, unless the character is lost. So is every stroke that lost its dead key.
 - The lost characters are exactly those that could be typed before and can't be now.
+- The changes number at most one for each stroke of the source, plus 100 for each chain.
+
+That a chain with more than 100 ways gets no second line is only tested, and so is the time that it takes.
 
 **Inheritance.** It's proved that:
 - A layout is made from itself, all its ancestors and no other file.

@@ -2,10 +2,28 @@
 // so doesn't depend on what relocation meant to do.
 import unicode
 import ./keymap { Chain, Keymap, Stroke, Symbol }
-import ./notation { character_text, sequence_text, symbol_text }
+import ./notation { character_text, choices_text, sequence_text, symbol_text }
+import ./ways { is_way }
+
+// One old sequence, or all the ways to type a chain that has too many to list.
+pub type Before = sequence(List<Stroke>) | all_ways(List<List<Stroke>>)
+
+spec fn Before.covers(self, strokes: [Stroke]) -> Bool {
+  match self {
+    :sequence(listed) => strokes == listed
+    :all_ways(choices) => is_way(strokes, choices)
+  }
+}
+
+pub fn Before.text(self) -> Text {
+  match self {
+    :sequence(strokes) => sequence_text(strokes)
+    :all_ways(choices) => choices_text(choices)
+  }
+}
 
 // Only a dead key that was dropped has nothing `after`. A lost character isn't listed as a change.
-pub data Change { symbol: Symbol, before: List<Stroke>, after: List<Stroke>? }
+pub data Change { symbol: Symbol, before: Before, after: List<Stroke>? }
 
 pub fn lost(source: Keymap, reduced: Keymap) -> Map<Char, List<Stroke>> {
   // Whatever could be typed before either still can be, or is listed.
@@ -25,9 +43,16 @@ pub fn lost(source: Keymap, reduced: Keymap) -> Map<Char, List<Stroke>> {
   source.sequences().filter((character, _) => not remaining.has(character))
 }
 
-// `before` gave the symbol and no longer does, and `after` now gives it.
+// All that `before` covers gave the symbol, some of it no longer does, and `after` now gives it.
 pub spec fn Change.is_true(self, source: Keymap, reduced: Keymap) -> Bool {
-  gives(source, @before, @symbol) and not gives(reduced, @before, @symbol) and match @after {
+  has_changed = match @before {
+    :sequence(strokes) => gives(source, strokes, @symbol) and not gives(reduced, strokes, @symbol)
+    :all_ways(choices) => ways.count(choices) > 100
+      and all_give(source, choices, @symbol)
+      and not all_give(reduced, choices, @symbol)
+  }
+
+  has_changed and match @after {
     some(after) => gives(reduced, after, @symbol)
     none => @symbol is :dead(_) and every _, symbol in reduced.keys { symbol != @symbol }
   }
@@ -40,27 +65,35 @@ spec fn gives(keymap: Keymap, strokes: [Stroke], symbol: Symbol) -> Bool {
   }
 }
 
+spec fn all_give(keymap: Keymap, choices: [List<Stroke>], symbol: Symbol) -> Bool {
+  every strokes: List<Stroke> {
+    if is_way(strokes, choices) { gives(keymap, strokes, symbol) }
+  }
+}
+
 fn changed_keys(
   source: Keymap,
   reduced: Keymap,
   remaining: Map<Char, List<Stroke>>,
 ) -> List<Change> {
   proved require every character, strokes in remaining { reduced.meaning(strokes) == character }
+  claim result.size <= source.keys.size
   claim every change in result { change.is_true(source, reduced) }
   claim every stroke, symbol in source.keys {
     reduced.keys.get(stroke) == symbol
       or (symbol is :character(character) and not remaining.has(character))
-      or any change in result { change.before == [stroke] }
+      or any change in result { change.before.covers([stroke]) }
   }
 
   var found = List<Change>()
   for stroke, symbol in source.keys {
+    invariant found.size <= source.keys.size - _rest.size()
     invariant every change in found { change.is_true(source, reduced) }
     invariant every done, bound in source.keys {
       _rest.has(done)
         or reduced.keys.get(done) == bound
         or (bound is :character(character) and not remaining.has(character))
-        or any change in found { change.before == [done] }
+        or any change in found { change.before.covers([done]) }
     }
 
     if reduced.keys.get(stroke) == symbol { continue }
@@ -69,7 +102,7 @@ fn changed_keys(
       :dead(_) => reduced.strokes_for([symbol])
     }
 
-    found.push(Change { symbol, before: [stroke], after })
+    found.push(Change { symbol, before: :sequence([stroke]), after })
   }
 
   found
@@ -111,50 +144,6 @@ spec fn spells(strokes: [Stroke], chain: [Symbol], index: StrokesBySymbol) -> Bo
   }
 }
 
-fn extended(starts: [List<Stroke>], choices: [Stroke]) -> List<List<Stroke>> {
-  claim every strokes in result {
-    strokes.size > 0
-      and starts.has(strokes[..strokes.size - 1])
-      and choices.has(strokes[strokes.size - 1])
-  }
-
-  claim every start in starts {
-    every stroke in choices {
-      any strokes in result { strokes == start + [stroke] }
-    }
-  }
-
-  starts.flat_map(start => choices.map(stroke => start + [stroke]))
-}
-
-// Lists every way to type a chain, since each of its symbols may be on several strokes.
-fn spellings(chain: [Symbol], index: StrokesBySymbol) -> List<List<Stroke>> {
-  claim every strokes in result { spells(strokes, chain, index) }
-  claim every strokes: List<Stroke> {
-    if spells(strokes, chain, index) { result.has(strokes) }
-  }
-
-  var sequences: List<List<Stroke>> = [[]]
-  for at, symbol in chain {
-    // Every way to type the symbols so far is there.
-    invariant every strokes: List<Stroke> {
-      if spells(strokes, chain[..at], index) { sequences.has(strokes) }
-    }
-
-    choices = index.get(symbol) else return []
-    longer = extended(sequences, choices)
-    prove every strokes: List<Stroke> {
-      if spells(strokes, chain[..at + 1], index) { longer.has(strokes) }
-    } by {
-      prove spells(strokes[..at], chain[..at], index)
-    }
-
-    sequences = longer
-  }
-
-  sequences
-}
-
 // Lists the ways to type one of the source's chains that no longer make its character.
 fn changed_chain(
   source: Keymap,
@@ -166,12 +155,15 @@ fn changed_chain(
 ) -> List<Change> {
   proved require is_index_of(index, source), source.chains.get(chain) == character
   proved require reduced.meaning(easiest) == character
+  claim result.size <= 100
   claim every change in result { change.is_true(source, reduced) }
   claim every strokes: List<Stroke> {
     if spells(strokes, chain, index) and reduced.meaning(strokes) != character {
-      any change in result { change.before == strokes }
+      any change in result { change.before.covers(strokes) }
     }
   }
+
+  if not source.has_symbols(chain) { return [] }
 
   is_same_chain = reduced.chains.get(chain) == character
   after = if is_same_chain and reduced.strokes_for(chain) is some(same) { same } else { easiest }
@@ -180,9 +172,16 @@ fn changed_chain(
     if spells(strokes, chain, index) { source.meaning(strokes) == character }
   }
 
-  spellings(chain, index)
-    .filter(before => reduced.typed(before) != character)
-    .map(before => Change { symbol: :character(character), before, after })
+  choices = chain.map(symbol => index[symbol])
+  prove every strokes: List<Stroke> { is_way(strokes, choices) == spells(strokes, chain, index) }
+  if ways.are_few(choices) {
+    return ways.list(choices)
+      .filter(strokes => reduced.typed(strokes) != character)
+      .map(strokes => Change { symbol: :character(character), before: :sequence(strokes), after })
+  }
+
+  if ways.all_type(reduced, choices, character) { return [] }
+  [Change { symbol: :character(character), before: :all_ways(choices), after }]
 }
 
 pub fn changed(source: Keymap, reduced: Keymap) -> List<Change> {
@@ -191,14 +190,15 @@ pub fn changed(source: Keymap, reduced: Keymap) -> List<Change> {
   // Every sequence that stopped typing its character is listed, unless that character is lost.
   claim every strokes: List<Stroke> {
     if source.meaning(strokes) is some(character) and reduced.can_type(character) {
-      reduced.meaning(strokes) == character or any change in result { change.before == strokes }
+      reduced.meaning(strokes) == character
+        or any change in result { change.before.covers(strokes) }
     }
   }
 
   // So is every stroke that lost its dead key.
   claim every stroke, symbol in source.keys {
     if symbol is :dead(_) and reduced.keys.get(stroke) != symbol {
-      any change in result { change.before == [stroke] }
+      any change in result { change.before.covers([stroke]) }
     }
   }
 
@@ -209,11 +209,12 @@ pub fn changed(source: Keymap, reduced: Keymap) -> List<Change> {
   index = strokes_by_symbol(source)
   var found = List<Change>()
   for chain, character in source.chains {
+    invariant found.size <= 100 * (source.chains.size - _rest.size())
     invariant every change in found { change.is_true(source, reduced) }
     invariant every done, made in source.chains {
       _rest.has(done) or not remaining.has(made) or every strokes: List<Stroke> {
         if spells(strokes, done, index) and reduced.meaning(strokes) != made {
-          any change in found { change.before == strokes }
+          any change in found { change.before.covers(strokes) }
         }
       }
     }
@@ -227,13 +228,8 @@ pub fn changed(source: Keymap, reduced: Keymap) -> List<Change> {
 
 fn Change.row(self) -> List<Text> {
   match @after {
-    some(after) => [
-      "changed",
-      symbol_text(@symbol),
-      sequence_text(@before),
-      "-> {sequence_text(after)}",
-    ]
-    none => ["dropped", symbol_text(@symbol), sequence_text(@before)]
+    some(after) => ["changed", symbol_text(@symbol), @before.text(), "-> {sequence_text(after)}"]
+    none => ["dropped", symbol_text(@symbol), @before.text()]
   }
 }
 

@@ -1,6 +1,7 @@
 import random
 import ./helpers { layout_of, press, target_of }
 import ./porting
+import ./target { Target }
 
 const source = """
   layers plain shift fn
@@ -49,11 +50,51 @@ test "a chain whose dead key is on two strokes is listed for both" {
   keys = "key e e\nkey 1 dead:x dead:x\n"
   before = layout_of("{keys}chain dead:x e e -> ẽ").keymap
   after = layout_of("{keys}key e -- ẽ").keymap
-  expect changed(before, after).map(change => sequence_text(change.before))
-    == ["1 e e", "shift+1 e e"]
+  expect changed(before, after).map(change => change.before.text()) == ["1 e e", "shift+1 e e"]
 }
 
-// Each way to type a chain is tried, and this returns the old sequences that its lines should have.
+fn port(text: Str, target: Target) -> Report {
+  layout = layout_of(text)
+  report(layout.keymap, porting.reduce(layout, target))
+}
+
+test "a hundred ways get a line each, and one more makes it a single line" {
+  keys = List.filled_by(51, number => "k{number}")
+  target = target_of("a {keys.join(" ")}", 2)
+  hundred = keys[..50].map(key => "key {key} dead:x dead:x\n").join("")
+    + "key a a A\nchain dead:x a a -> ä\n"
+  expect port(hundred, target).summary == "100 sequences changed, 0 characters lost"
+
+  more = port("{hundred}key k50 dead:x", target)
+  expect more.summary == "1 sequence changed, 0 characters lost"
+  expect more.details.starts_with("changed  ä  k0|k1|k10|k11|")
+  expect more.details.ends_with("|shift+k8|shift+k9 a a  -> altgr+a\n")
+}
+
+test "a chain with many ways has a line just if one of them broke, and its character remains" {
+  size = each(40, 64)  // With 64, the number of ways doesn't fit in an Int.
+  common = "layers plain shift fn\nkey a a A\nchain {"dead:x ".repeat(size)}a -> ä\n"
+  roomy = target_of("a b", size + 1)
+  expect port("{common}key b dead:x dead:x", roomy)
+    == Report { summary: "0 sequences changed, 0 characters lost", details: "" }
+
+  one_fits = port("{common}key b dead:x -- dead:x", roomy)
+  expect one_fits.summary == "2 sequences changed, 0 characters lost"
+  expect one_fits.details.ends_with("  {"b|fn+b ".repeat(size)}a  -> {"b ".repeat(size)}a\n")
+
+  no_place = port("{common}key b dead:x dead:x", target_of("a", 1, ""))
+  expect no_place.details.lines().map(line => line.cut(' ').0) == ["dropped", "dropped", "lost"]
+}
+
+test "a way still works if its strokes now make the same character by another chain" {
+  start = "key a dead:x dead:x\nchain {"dead:x ".repeat(7)}! -> ä\n"
+  before = layout_of("{start}key b ! !").keymap
+  made = each("ä", "ö")
+  after = layout_of("{start}key b ! ?\nchain {"dead:x ".repeat(7)}? -> {made}").keymap
+  expect changed(before, after).any(change => change.symbol == :character('ä')) == (made != "ä")
+}
+
+// Tries every way to type a chain, and returns the old sequences that its lines should have.
 fn expected_lines(before: Keymap, after: Keymap, chain: [Symbol]) -> List<Text> {
   var ways: List<Text> = [""], alternatives = List<Text>()
   for symbol in chain {

@@ -12,6 +12,16 @@ pub fn press(text: Str) -> List<Stroke> {
   })
 }
 
+// Lists the sequences that a line of changes covers, such as the two of "b|shift+b a".
+pub fn press_each(text: Str) -> List<List<Stroke>> {
+  var sequences: List<List<Stroke>> = [[]]
+  for word in text.words() {
+    sequences = sequences.flat_map(start => word.split('|').map(stroke => start + press(stroke)))
+  }
+
+  sequences
+}
+
 // Resolves the first of these files, each of which is a name and its text.
 pub fn resolve_first(files: [(Str, Str)]) -> Layout {
   parsed = Map.of(files, ((name, text)) => ("{name}", layout_file.parse(text)))

@@ -2,7 +2,7 @@
 import server/scenarios {
   CommandResult, check_concurrent, read_file, remove_file, run_command, write_file,
 }
-import ./helpers { layout_of, press, target_of }
+import ./helpers { layout_of, press, press_each, target_of }
 import ./keymap { Keymap, Stroke }
 import ./notation
 import ./samples { all_sequences, generate }
@@ -214,11 +214,15 @@ fn check_changes(text: Str, source: Keymap, written: Keymap) {
   for line in lines[3..] {
     (head, tail) = line.cut_text(" -> ")
     words = head.words().list()
-    was = press(words[2..].join(" "))
+    covered = press_each(words[2..].join(" "))
+    expect covered.size == 1 or (words[0] == "changed" and covered.size > 100)
+    was = covered[0]
     now = press(tail else "")
     match (words[0], notation.parse_symbol(words[1])) {
-      ("changed", :character(made)) =>
-        expect before.get(was) == made and after.get(was) != made and after.get(now) == made
+      ("changed", :character(made)) => {
+        expect covered.all(way => before.get(way) == made)
+        expect covered.any(way => after.get(way) != made) and after.get(now) == made
+      }
       ("lost", :character(made)) => {
         expect before.get(was) == made
         expect before.all(
@@ -235,13 +239,14 @@ fn check_changes(text: Str, source: Keymap, written: Keymap) {
       }
     }
 
-    expect not listed.has(was)
-    listed.add(was)
+    expect not covered.any(way => listed.has(way))
+    listed.extend(covered)
   }
 
   expect lost.sorted() == Set.of(before.values()).difference(Set.of(after.values())).keys().sorted()
   expect before.all((was, made) => after.get(was) == made or lost.has(made) or listed.has(was))
-  expect lines[2].words().filter_map(word => word.to_int()) == [listed.size - lost.size, lost.size]
+  expect lines[2].words().filter_map(word => word.to_int())
+    == [lines[3..].size - lost.size, lost.size]
 }
 
 test "what changes.txt says to type works on the layout file beside it" (seed: u32) with scenarios {

@@ -96,3 +96,8 @@ pub fn stroke_text(stroke: Stroke) -> Text {
 }
 
 pub fn sequence_text(strokes: [Stroke]) -> Text { strokes.map(stroke_text).join(" ") }
+
+// Spells a sequence in which each step may be any of several strokes.
+pub fn choices_text(choices: [List<Stroke>]) -> Text {
+  choices.map(strokes => strokes.map(stroke_text).sorted().join("|")).join(" ")
+}

@@ -1,5 +1,5 @@
 import ./changes
-import ./helpers { layout_of, press, target_of }
+import ./helpers { layout_of, press, press_each, target_of }
 import ./layout_file
 import ./samples { all_sequences, generate }
 
@@ -97,16 +97,20 @@ test "the list of changes is true, and has every sequence that stopped working" 
   lost = Set.of(changes.lost(layout.keymap, reduced).keys())
   expect lost == Set.of(before.values()).difference(Set.of(after.values()))
 
-  listed = changes.changed(layout.keymap, reduced)
-  for change in listed {
+  var listed = List<List<Stroke>>()
+  for change in changes.changed(layout.keymap, reduced) {
     :character(character) = change.symbol else continue
-    expect before.get(change.before) == character and after.get(change.before) != character
+    covered = press_each(change.before.text())
+    expect covered.size == 1 or covered.size > 100
+    expect covered.all(strokes => before.get(strokes) == character)
+    expect covered.any(strokes => after.get(strokes) != character)
     expect after.get(try change.after) == character
+    listed.extend(covered)
   }
 
   for strokes, character in before {
     if after.get(strokes) == character or lost.has(character) { continue }
-    expect listed.count(change => change.before == strokes) == 1
+    expect listed.count(each => each == strokes) == 1
   }
 }
 

@@ -58,3 +58,18 @@ code=0
 "$PROGRAM" narrow hard reduced 2> refusal || code=$?
 test "$code" = 1
 grep -q "^dense: refused: gave up looking for places for these required characters: " refusal
+
+# A chain of 1,000 dead keys, each on two strokes, has 2^1000 ways. They all break, and then all fit.
+mkdir long
+awk 'BEGIN {
+  printf "key k0 a A\nkey k1 dead:x dead:x\nchain"
+  for (n = 0; n < 1000; n++) printf " dead:x"
+  print " a -> U+E4"
+}' > long/chain.layout
+
+"$PROGRAM" target long reduced > summary
+grep -qx "chain: 1 sequence changed, 0 characters lost" summary
+
+sed 's/strokes 2/strokes 1001/' target > longest
+"$PROGRAM" longest long reduced > summary
+grep -qx "chain: 0 sequences changed, 0 characters lost" summary
