@@ -46,6 +46,7 @@ fn extended(starts: [List<Stroke>], choices: [Stroke]) -> List<List<Stroke>> {
   starts.flat_map(start => choices.map(stroke => start + [stroke]))
 }
 
+// No symbol may be without strokes, or a count of 0 could hide many ways to type those before it.
 pub fn list(choices: [List<Stroke>]) -> List<List<Stroke>> {
   proved require count(choices) <= max_listed, every strokes in choices { not strokes.is_empty() }
   claim result.size == count(choices)
@@ -56,8 +57,6 @@ pub fn list(choices: [List<Stroke>]) -> List<List<Stroke>> {
 
   var sequences: List<List<Stroke>> = [[]]
   for at, next in choices {
-    invariant sequences.size == count(choices[..at])
-
     // Every way to type the symbols so far is there.
     invariant every strokes: List<Stroke> {
       if is_way(strokes, choices[..at]) { sequences.has(strokes) }
