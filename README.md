@@ -68,14 +68,13 @@ The proofs begin with the files as they've been parsed, and end before the resul
 
 **A reduced layout.** It's proved that:
 - Plain and shifted letters and digits stay on every stroke that the target has, and each is still on a plain or shifted stroke where it was.
-- It types at least one character.
 - A sequence has at most one result, and one that types a character never begins another.
 - Every sequence that fits the target types what it did before.
 - No key, layer or length of sequence is used that the target lacks.
 - It types no character that the source couldn't, and has no dead key that the source lacks. No stroke is added on the space bar, or on a key that the source doesn't use.
 - No character is lost while one of the target's other strokes is empty, or a pair that begins with a dead key is unused. A different arrangement might still lose fewer.
 
-That every required character can be typed is checked on every run, and it's proved that no layout gets past that check.
+That it types at least one character, and every required one, is checked on every run, and it's proved that no layout gets past those checks.
 
 **A refusal.** It's proved that:
 - A layout is never refused if its plain and shifted letters and digits can stay or are spares, some character has a sequence that fits, and each required one does.
@@ -88,7 +87,7 @@ That no other arrangement would have held them, when no place is left, is only t
 
 **The list of changes.** It's proved that:
 - Each old sequence that has its own line gave its character or dead key and no longer does. Each new one gives it, and a dropped dead key is on no key.
-- A line with `|` covers more than 100 ways. They all typed its character, and at least one no longer does.
+- A line for a whole chain covers more than 100 ways. They all typed its character, and at least one no longer does.
 - Every sequence that stopped typing its character is covered by a line, unless the character is lost. So is every stroke that lost its dead key.
 - The lost characters are exactly those that could be typed before and can't be now.
 - The changes number at most one for each stroke of the source, plus 100 for each chain.
