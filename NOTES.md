@@ -1,21 +1,25 @@
 # Notes
 
 ## Open questions
-None.
+- changes.txt has no line for the compose key itself, but what if the source had a dead key of its own there? It's listed as changed or dropped, as on any missing key, since that stroke no longer does what it did.
 
 ## Rules that must always hold
 1. Every plain or shifted letter or digit on a key that the target has stays there, and a written layout types each of my plain and shifted letters and digits on a plain or shifted stroke where it always was.
 2. Each key sequence has exactly one result. None types a character and also begins a longer sequence.
 3. A sequence that fits the recovery screen still types what it did. Nothing that's relocated displaces it.
 4. If a layout is written, I can type every character on its required list.
-5. A written layout never needs a key, a layer or a longer sequence than the recovery screen has.
+5. A written layout never needs a key, a layer or a longer sequence than the recovery screen has, counting the plain stroke of its compose key.
 6. No character goes missing without being listed, or while there's still a free place for it.
 7. A run never damages my source layouts, and leaves no old copy of a layout that it refused.
-8. A refusal's reason is true. If it says that no place is left, no arrangement had room for my required characters.
+8. A refusal's reason is true. If it says that no place is left, no arrangement had room for my required characters. If it says that the compose key has no room, it promises nothing about other arrangements.
 9. If a sequence of mine stopped working, a line of changes.txt covers it and gives one that works, or says that its character is lost, however many ways there were to type it.
 10. A written layout types nothing that its source couldn't.
-11. A stroke or a chain that my layout doesn't mention does what it does in one of its parents.
+11. A stroke, a chain or a compose line that my layout doesn't mention does what it does in one of its parents.
 12. A written layout types at least one character.
+13. A compose key only adds. A layout that's written without it is written with it, and each sequence that it had without it types the same.
+14. No character is lost while a compose sequence is unused, or is spent on a character that can be typed another way.
+
+They all hold for a layout with its compose key. In 1 and 3, what my source has on that key is on a key that the target lacks.
 
 ## Other rules
 - The program reads only its own formats, and knows the recovery screen only from the target file. XKB, KLC or CLDR layouts have to be converted first.
@@ -29,13 +33,17 @@ None.
 - A chain with a symbol that's on no key is ignored, since shared accent tables depend on that. A required list is the guard against a misspelled one.
 - Priority outranks losing fewer characters: a required character takes the last free stroke even if a dead key there would have saved others too. The search for room serves only required characters.
 - Among unlisted characters, those that a moved dead key would bring back go first, then those that were easier to type, and then lower code points.
-- A free place is an empty stroke, or an unused pair that begins with a dead key. No dead key or longer sequence is invented.
+- A free place is an empty stroke, or an unused pair that begins with a dead key. No dead key or longer sequence is invented, apart from the compose key and its sequences. That key is in no pair with a dead key.
 - No stroke is added on the space bar, or on a key that the source layout doesn't use, even to avoid a refusal. "No place is left" doesn't count those strokes.
 - A dead key that fits stays, even if none of its chains do. If the target has no dead keys, its stroke becomes free.
 - If places are too few for the listed characters, for ASCII or for the rest, the source's dead keys get free strokes just before that group chooses, to open more pairs.
 - A character that isn't required can take a stroke ahead of the listed ones, if the search for room brings back a required character's chain that needs it.
-- That search gives up after two million steps. The refusal then says "gave up", and not "no place is left". Both name the required characters that the first attempt left out.
+- That search gives up after two million steps. The refusal then says "gave up", and not "no place is left". Both name the required characters that the first attempt left out. A target with a compose key gives neither reason, even for a layout with no compose sequence.
 - A small letter avoids shifted layers, and a character that can't have a key that it resembles avoids those that others are waiting for.
+- A rescued character with no line ends its sequence in the closest lookalike that it can, and doubles that if it can, as in `menu a a`. Those that can't have a lookalike take what the others leave, beginning with the characters that need fewest modifiers.
+- A layout that uses none of its compose sequences gets no compose key.
+- changes.txt gives a character's compose sequence if that's now its easiest, even if it has another place, unless its own chain came back.
+- A rescued character whose compose sequence is the very strokes that typed it in the source is counted as "only by compose", but those strokes get no line.
 - A lost character is listed once, with its easiest old sequence.
 - The output folder holds only the latest run: earlier results that it didn't write are removed. A layout or changes.txt there that lacks the program's first-line comment stops the run.
 - changes.txt is removed first and written last, so an output folder without it is incomplete. Running again mends it.
