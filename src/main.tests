@@ -166,7 +166,7 @@ test "a mistake in the input stops the run before it writes" with scenarios {
   with_tool(() => {
     expect run_command("x in out") == mistake("\"x\": no such file or folder")
     expect run_command("in/README in out")
-      == mistake("in/README:1: expected layers, strokes or row, but found 'not'")
+      == mistake("in/README:1: expected compose, layers, strokes or row, but found 'not'")
     write_file("empty/only.layout", "partial")
     expect run_command("target empty out") == mistake("empty has no layouts to port")
     write_file("in/z.layout", "\nkeys a")

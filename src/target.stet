@@ -9,8 +9,10 @@ pub data Target {
   keys: Map<Text, Position>,
   layers: List<Layer>,
   max_strokes: StrokeLimit,  // If it's 1, there are no dead keys.
-}
+  compose_key: Text? = none,
+} where compose_key is none or (compose_key is some(key) and not keys.has(key) and max_strokes > 1)
 
+// The compose key doesn't count, since nothing of a source's can stay on it or move to it.
 pub fn Target.has_stroke(self, stroke: Stroke) -> Bool {
   claim result == (@keys.has(stroke.key) and @layers.has(stroke.layer))
 
@@ -18,6 +20,10 @@ pub fn Target.has_stroke(self, stroke: Stroke) -> Bool {
 }
 
 pub fn Target.has_dead_keys(self) -> Bool { @max_strokes > 1 }
+
+pub fn Target.compose_stroke(self) -> Stroke? {
+  Stroke { layer: keymap.plain, key: try @compose_key }
+}
 
 // Counts the steps along rows and columns, if the target has both keys.
 pub fn Target.distance(self, first: Str, second: Str) -> Int? {
@@ -35,6 +41,7 @@ pub fn parse(text: Str) -> Target {
   var keys = Map<Text, Position>(), row = 0
   var layers = List<Layer>()
   var max_strokes: StrokeLimit? = none
+  var compose_key: Text? = none
   notation.each_statement(text, (keyword, words) => {
     match keyword {
       "row" => {
@@ -57,11 +64,22 @@ pub fn parse(text: Str) -> Target {
         if max_strokes is not none { fail mistake("there's already a strokes line") }
         max_strokes = stroke_limit(words) else fail mistake("expected a number, 1 or more")
       }
-      else => fail mistake("expected layers, strokes or row, but found '{keyword}'")
+      "compose" => {
+        if compose_key is not none { fail mistake("there's already a compose line") }
+        [word] = words else fail mistake("expected the name of one key")
+        compose_key = notation.parse_name(word, "key")
+      }
+      else => fail mistake("expected compose, layers, strokes or row, but found '{keyword}'")
     }
   })
 
   if keys.is_empty() { fail mistake("there's no row of keys") }
   if layers.is_empty() { fail mistake("there's no layers line") }
-  Target { keys, layers, max_strokes: max_strokes else fail mistake("there's no strokes line") }
+  limit = max_strokes else fail mistake("there's no strokes line")
+  if compose_key is some(key) {
+    if keys.has(key) { fail mistake("the compose key {key} is also in a row") }
+    if limit == 1 { fail mistake("a compose key needs strokes to be 2 or more") }
+  }
+
+  Target { keys, layers, max_strokes: limit, compose_key }
 }

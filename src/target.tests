@@ -25,5 +25,22 @@ test "mistakes in a target" {
   expect complaint("{sample}row z a") == "t:5: the key a is listed twice"
   expect complaint("{sample}strokes 3") == "t:5: there's already a strokes line"
   expect complaint("{sample}layers plain shift") == "t:5: there's already a layers line"
-  expect complaint("rows a") == "t:1: expected layers, strokes or row, but found 'rows'"
+  expect complaint("rows a") == "t:1: expected compose, layers, strokes or row, but found 'rows'"
+}
+
+test "a compose key is set aside from the other keys" {
+  menu = Stroke { layer: [], key: "menu" }
+  expect parse("compose menu\n{sample}").compose_stroke() == menu
+  expect not parse("{sample}compose menu").has_stroke(menu)
+  expect parse(sample).compose_stroke() is none
+}
+
+test "mistakes in a compose line" {
+  expect complaint("compose {each("", "menu iso")}") == "t:1: expected the name of one key"
+  expect complaint("compose fn+a") == "t:1: 'fn+a' can't name a key: use a to z, 0 to 9 and _"
+  expect complaint("compose menu\ncompose menu") == "t:2: there's already a compose line"
+  expect complaint("compose a\n{sample}") == "t: the compose key a is also in a row"
+  expect complaint("{sample}compose a") == "t: the compose key a is also in a row"
+  expect complaint("compose menu\nlayers plain shift\nstrokes 1\nrow a")
+    == "t: a compose key needs strokes to be 2 or more"
 }
