@@ -5,7 +5,12 @@ import ./notation { chain_text, mistake }
 import ./precedence { has_parents_first, is_lineage }
 
 // Each list has its most important character first.
-pub data Layout { keymap: Keymap, required: List<Char>, preferred: List<Char> }
+pub data Layout {
+  keymap: Keymap,
+  required: List<Char>,
+  preferred: List<Char>,
+  compose_lines: Map<List<Char>, Char>,  // These are for the target. The source doesn't type them.
+}
 
 spec fn has_heir(files: Map<Text, LayoutFile>, names: [Text], ancestor: Text) -> Bool {
   any heir in names { files.get(heir) is some(file) and file.parents.has(ancestor) }
@@ -122,7 +127,7 @@ spec fn is_inherited<K: Key + Copy + Owned, V: Copy + Owned + Equal>(
     and value == own[key]
 }
 
-// `lines` has the strokes, or else the chains, of each file in `names`.
+// `lines` has the strokes, the chains or the compose lines of each file in `names`.
 fn combine<K: Key + Copy + Owned, V: Copy + Owned + Equal>(
   files: Map<Text, LayoutFile>,
   names: [Text],
@@ -208,6 +213,12 @@ fn chain_lines(files: Map<Text, LayoutFile>, names: [Text]) -> Map<Text, Map<Lis
   Map.of(names, name => (name, files[name].chains))
 }
 
+fn compose_lines(files: Map<Text, LayoutFile>, names: [Text]) -> Map<Text, Map<List<Char>, Char?>> {
+  claim every name in names { result.get(name) == files[name].compose_lines }
+
+  Map.of(names, name => (name, files[name].compose_lines))
+}
+
 pub fn resolve(files: Map<Text, LayoutFile>, name: Str) -> Layout {
   require files.has(name)
 
@@ -231,6 +242,15 @@ pub fn resolve(files: Map<Text, LayoutFile>, name: Str) -> Layout {
       } else {
         made is none
       }
+    }
+  }
+
+  // And for a compose line, whether or not it can be used.
+  claim if succeeds {
+    names = lineage(files, name)
+    lines = compose_lines(files, names)
+    every sequence: List<Char> {
+      is_inherited(files, names, lines, sequence, result.compose_lines.get(sequence))
     }
   }
 
@@ -260,5 +280,6 @@ pub fn resolve(files: Map<Text, LayoutFile>, name: Str) -> Layout {
     keymap: unambiguous_keymap(keys, chains),
     required: required.keys(),
     preferred: preferred.keys(),
+    compose_lines: combine(files, names, compose_lines(files, names)),
   }
 }

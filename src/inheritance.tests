@@ -41,6 +41,15 @@ test "lists add up, with the layout's own first" {
   expect layout.required == ['c', 'b', 'a'] and layout.preferred == ['y', 'x']
 }
 
+test "compose lines are inherited, overridden and removed, but the source doesn't type them" {
+  layout = resolve_first([
+    ("child", "inherit table\nkey s s dead:compose\ncompose s s -> §\ncompose o -> none"),
+    ("table", "compose s -> ß\ncompose s s -> ß\ncompose o -> ø"),
+  ])
+  expect layout.compose_lines == Map.of_pairs([("s".char_list(), 'ß'), ("ss".char_list(), '§')])
+  expect layout.keymap.sequences().keys() == ['s']
+}
+
 fn complaint(files: [(Str, Str)]) -> Text {
   _ = resolve_first(files) catch e { return e.message }
   "accepted"

@@ -11,12 +11,13 @@ pub fn name_of(file_name: Str) -> Str? {
   if file_name.starts_with(".") { none } else { file_name.strip_suffix(suffix) }
 }
 
-// A stroke or a chain that maps to none takes away an inherited one.
+// A stroke, a chain or a compose line that maps to none takes away an inherited one.
 pub data LayoutFile {
   parents: List<Text> = [],
   is_partial: Bool = false,  // It's only there to be inherited, and isn't ported.
   keys: Map<Stroke, Symbol?> = Map(),
   chains: Map<List<Symbol>, Char?> = Map(),
+  compose_lines: Map<List<Char>, Char?> = Map(),
   required: List<Char> = [],
   preferred: List<Char> = [],
 }
@@ -42,16 +43,37 @@ fn LayoutFile.read_key(edit self, words: [Str], layers: [Layer]) {
   }
 }
 
+fn parse_result(word: Str) -> Char? {
+  if word == "none" { none } else { notation.parse_character(word) }
+}
+
 fn LayoutFile.read_chain(edit self, words: [Str]) {
   [.., "->", last] = words else fail mistake("expected a chain such as: dead:acute e -> é")
   symbols = words[..words.size - 2].map(notation.parse_symbol)
   chain = Chain.of(symbols) else fail mistake("a chain is a dead key and at least one more symbol")
-  character: Char? = if last == "none" { none } else { notation.parse_character(last) }
+  character = parse_result(last)
   if @chains.get(chain) is some(earlier) and earlier != character {
     fail mistake("{notation.chain_text(chain)} already has another result in this file")
   }
 
   @chains[chain] = character
+}
+
+fn LayoutFile.read_compose(edit self, words: [Str]) {
+  [.., "->", last] = words else fail mistake("expected a compose line such as: s s -> ß")
+  symbols = words[..words.size - 2].map(notation.parse_symbol)
+  if symbols.size is not 1..=2 { fail mistake("a compose sequence has one or two characters") }
+  sequence = symbols.map(symbol => match symbol {
+    :character(typed) => typed
+    :dead(_) => fail mistake("a compose sequence can't have a dead key")
+  })
+
+  character = parse_result(last)
+  if @compose_lines.get(sequence) is some(earlier) and earlier != character {
+    fail mistake("compose {notation.chain_text(symbols)} already has another result in this file")
+  }
+
+  @compose_lines[sequence] = character
 }
 
 // Each word is a character, or a range such as a..z.
@@ -85,6 +107,7 @@ pub fn parse(text: Str) -> LayoutFile {
       "layers" => layers = notation.parse_layers(words)
       "key" => file.read_key(words, layers)
       "chain" => file.read_chain(words)
+      "compose" => file.read_compose(words)
       "require" => file.required.append(parse_characters(words))
       "prefer" => file.preferred.append(parse_characters(words))
       else => fail mistake("a line can't begin with '{keyword}'")

@@ -47,6 +47,26 @@ test "other mistakes" {
   expect complaint("required a") == "f:1: a line can't begin with 'required'"
 }
 
+test "compose lines of both lengths coexist, and may be repeated" {
+  lines =
+    parse("compose s -> ß\ncompose s s -> ß\ncompose U+73 -> ß\ncompose - > -> none").compose_lines
+  expect lines.keys().map(sequence => sequence.size) == [1, 2, 2]
+  expect lines[['s']] == 'ß' and lines[['s', 's']] == 'ß' and lines[['-', '>']] is none
+}
+
+test "mistakes in a compose line" {
+  expect complaint("compose {each("", "menu", "s s ß", "s ->")}")
+    == "f:1: expected a compose line such as: s s -> ß"
+  expect complaint("compose {each("", "a b c")} -> {each("ß", "none")}")
+    == "f:1: a compose sequence has one or two characters"
+  expect complaint("compose {each("dead:x", "dead:x a", "a dead:x")} -> ß")
+    == "f:1: a compose sequence can't have a dead key"
+  expect complaint("compose a -> dead:x")
+    == "f:1: 'dead:x' isn't one character, or a code such as U+00E9"
+  expect complaint("compose s s -> ß\ncompose s U+73 -> {each("§", "none")}")
+    == "f:2: compose s s already has another result in this file"
+}
+
 test "a layout is written in the target's order" {
   text = "layers altgr plain\nkey 3 U+301 #\nkey a -- dead:x\nchain dead:x # -> space"
   expect format(layout_of(text).keymap, target_of("a b 3", 2)).trim_end() == """
