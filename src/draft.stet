@@ -26,8 +26,8 @@ pub spec fn keeps_what_fits(reduced: Keymap, source: Keymap, target: Target) -> 
 
 pub spec fn stays_within(reduced: Keymap, target: Target) -> Bool {
   keys_fit = every stroke, symbol in reduced.keys {
-    target.keys.has(stroke.key)
-      and target.layers.has(stroke.layer)
+    is_ordinary = target.keys.has(stroke.key) and target.layers.has(stroke.layer)
+    (is_ordinary or target.is_compose(stroke))
       and (symbol is :character(_) or target.max_strokes > 1)
   }
 
@@ -70,10 +70,15 @@ pub spec fn is_from(source: Keymap, symbol: Symbol) -> Bool {
 }
 
 // It has only the source's dead keys and characters, and a key gains one only on an offered stroke.
+// The compose key is the exception.
 pub spec fn invents_nothing(reduced: Keymap, source: Keymap, target: Target) -> Bool {
   keys_are_known = every stroke, symbol in reduced.keys {
-    is_from(source, symbol)
-      and (source.keys.get(stroke) == symbol or is_offered(source, target, stroke))
+    if target.is_compose(stroke) {
+      symbol is :dead(_) and not source.has_symbol(symbol)
+    } else {
+      is_from(source, symbol)
+        and (source.keys.get(stroke) == symbol or is_offered(source, target, stroke))
+    }
   }
 
   keys_are_known and every _, character in reduced.chains { source.has_character(character) }

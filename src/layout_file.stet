@@ -118,12 +118,17 @@ pub fn parse(text: Str) -> LayoutFile {
 }
 
 // Writes a layout that inherits nothing, with its keys and layers in the target's order.
+// The compose key comes last.
 pub fn format(reduced: Keymap, target: Target) -> Text {
-  require reduced.keys.all((stroke, _) => target.has_stroke(stroke))
+  require reduced.keys.all(
+    (stroke, _) => target.has_stroke(stroke) or stroke == target.compose_stroke()
+  )
 
   heading: List<Text> = ["layers"]
   var rows: List<List<Text>> = [heading + target.layers.map(notation.layer_text)]
-  for key, _ in target.keys {
+  var keys = target.keys.keys()
+  if target.compose_key is some(key) { keys.push(key) }
+  for key in keys {
     var row: List<Text> = ["key {key}"]
     for layer in target.layers {
       row.push(reduced.keys.get(Stroke { layer, key }).map(notation.symbol_text) else "--")

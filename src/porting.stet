@@ -1,5 +1,6 @@
 // Ports one layout, or refuses it.
 import unicode
+import ./compose
 import ./draft {
   Draft, has_fitting_sequence, invents_nothing, is_full, keeps_what_fits, stays_within,
 }
@@ -16,6 +17,7 @@ pub type Refusal =
   | not_in_source(List<Char>)  // Even the source can't type these required characters.
   | no_room(List<Char>)        // No place was left for these required characters.
   | gave_up(List<Char>)        // The same, but another arrangement might have had room for them.
+  | compose_full(List<Char>)   // The compose key didn't rescue these required characters.
   | types_nothing
 
 pub fn Refusal.reason(self) -> Text {
@@ -27,6 +29,7 @@ pub fn Refusal.reason(self) -> Text {
     :no_room(characters) =>
       "no place is left for these required characters: {characters.map(character_text).join(" ")}"
     :gave_up(characters) => "gave up looking for places for these required characters: {characters.map(character_text).join(" ")}"
+    :compose_full(characters) => "the compose key has no room for these required characters: {characters.map(character_text).join(" ")}"
     :types_nothing => "it would type nothing"
   }
 }
@@ -101,6 +104,25 @@ fn arrange(layout: Layout, target: Target, first_chains: Map<Char, Chain> = Map(
   draft.reduced
 }
 
+// An arranged layout, and the reason if it leaves out a required character.
+data Arrangement { keymap: Keymap, shortage: Refusal? = none }
+
+// Keeps its first attempt, unless that leaves out a required character and the search finds room.
+fn best_arrangement(layout: Layout, target: Target) -> Arrangement {
+  first = arrange(layout, target)
+  unplaced = untypable(layout.required, first)
+  if unplaced.is_empty() { return Arrangement { keymap: first } }
+
+  found = packing.find_chains(Draft(layout.keymap, target), layout.required) catch _ {
+    return Arrangement { keymap: first, shortage: :gave_up(unplaced) }
+  }
+
+  chains = found else return Arrangement { keymap: first, shortage: :no_room(unplaced) }
+  packed = arrange(layout, target, chains)
+  if not untypable(layout.required, packed).is_empty() { panic("the search counted the places") }
+  Arrangement { keymap: packed }
+}
+
 pub fn reduce(layout: Layout, target: Target) -> Keymap {
   claim if succeeds { keeps_what_fits(result, layout.keymap, target) }
   claim if succeeds { stays_within(result, target) }
@@ -147,8 +169,9 @@ pub fn reduce(layout: Layout, target: Target) -> Keymap {
     }
   }
 
-  // No character is lost while there's a free place.
-  claim if succeeds and not is_full(result, layout.keymap, target) {
+  // No character is lost while there's a free place. The compose key opens no pairs.
+  claim if succeeds
+      and not is_full(best_arrangement(layout, target).keymap, layout.keymap, target) {
     every character: Char {
       if layout.keymap.can_type(character) { result.can_type(character) }
     }
@@ -204,22 +227,14 @@ pub fn reduce(layout: Layout, target: Target) -> Keymap {
   absent = untypable(layout.required, layout.keymap)
   if not absent.is_empty() { fail Refusal.not_in_source(absent) }
 
-  reduced = arrange(layout, target)
-  unplaced = untypable(layout.required, reduced)
-  if unplaced.is_empty() {
-    if reduced.sequences().is_empty() { fail Refusal.types_nothing }
-    return reduced
+  arranged = best_arrangement(layout, target)
+  reduced = compose.add_key(arranged.keymap, layout, target)
+  if arranged.shortage is some(refusal) {
+    if target.compose_key is none { fail refusal }
+    left_out = untypable(layout.required, reduced)
+    if not left_out.is_empty() { fail Refusal.compose_full(left_out) }
   }
 
-  prove layout.required.has(unplaced[0])
-  prove not has_fitting_sequence(layout.keymap, target, unplaced[0])
-  prove is_full(reduced, layout.keymap, target)
-  chains = packing.find_chains(Draft(layout.keymap, target), layout.required) catch _ {
-    fail Refusal.gave_up(unplaced)
-  }
-
-  packed = arrange(layout, target, chains else fail Refusal.no_room(unplaced))
-  if not untypable(layout.required, packed).is_empty() { panic("the search counted the places") }
-  prove packed.can_type(unplaced[0])
-  packed
+  if reduced.sequences().is_empty() { fail Refusal.types_nothing }
+  reduced
 }

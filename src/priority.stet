@@ -24,6 +24,13 @@ fn tier_of(character: Char, is_listed: Bool) -> Tier {
   if is_listed { :listed } else if Int(character) < 128 { :ascii } else { :other }
 }
 
+// A character that's listed twice ranks where it first is.
+fn ranks_in(listed: [Char]) -> Map<Char, Int> {
+  var ranks = Map<Char, Int>()
+  for rank, character in reverse listed { ranks[character] = rank }
+  ranks
+}
+
 fn chains_by_character(source: Keymap) -> Map<Char, List<Chain>> {
   var found = Map<Char, List<Chain>>()
   for chain, character in source.chains {
@@ -49,9 +56,7 @@ pub fn queue(draft: Draft, listed: [Char]) -> List<Homeless> {
     }
   }
 
-  var ranks = Map<Char, Int>()
-  for rank, character in reverse listed { ranks[character] = rank }
-
+  ranks = ranks_in(listed)
   kept = draft.reduced.sequences()
   var source_chains = chains_by_character(draft.source)
   var waiting = List<Homeless>()
@@ -79,4 +84,15 @@ pub fn queue(draft: Draft, listed: [Char]) -> List<Homeless> {
   })
 
   waiting
+}
+
+// Lists the characters that `arranged` loses, in the order that a compose key rescues them.
+pub fn rescue_order(source: Keymap, arranged: Keymap, listed: [Char]) -> List<Char> {
+  ranks = ranks_in(listed)
+  kept = arranged.sequences()
+  sequences = source.sequences()
+  sequences.keys().filter(character => not kept.has(character)).sorted_by(character => {
+    tier = tier_of(character, ranks.has(character))
+    (Int(tier), ranks.get(character) else listed.size, sequences[character].size, character)
+  })
 }

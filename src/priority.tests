@@ -20,3 +20,11 @@ test "what can follow a dead key comes after ASCII, and before what needs a stro
   chains = "key d -- dead:x\nchain dead:x c -> č\nchain dead:x a c -> ć\nchain dead:x ä -> ǟ"
   expect order("{sample}\n{chains}", "") == "@čßä©Äǟć".char_list()
 }
+
+test "a compose key rescues the listed, ASCII and the rest, by strokes but not by modifiers" {
+  chains = "key d dead:x\nchain dead:x a -> #\nchain dead:x b b -> !\nchain dead:x c -> ¢"
+  source = layout_of("{sample}\n{chains}").keymap
+  arranged = layout_of("key a a b\nkey c c").keymap
+  expect rescue_order(source, arranged, []) == "@#!©Äßä¢".char_list()
+  expect rescue_order(source, arranged, "¢a☃ß¢!".char_list()) == "¢ß!@#©Ää".char_list()
+}

@@ -25,6 +25,10 @@ pub fn Target.compose_stroke(self) -> Stroke? {
   Stroke { layer: keymap.plain, key: try @compose_key }
 }
 
+pub spec fn Target.is_compose(self, stroke: Stroke) -> Bool {
+  @compose_key == stroke.key and stroke.layer.is_empty()
+}
+
 // Counts the steps along rows and columns, if the target has both keys.
 pub fn Target.distance(self, first: Str, second: Str) -> Int? {
   start = try @keys.get(first)
