@@ -226,6 +226,17 @@ pub fn changed(source: Keymap, reduced: Keymap) -> List<Change> {
   changed_keys(source, reduced, remaining) + found
 }
 
+// The characters that can be typed, but only after the compose key.
+fn only_by_compose(reduced: Keymap, compose: Stroke) -> Set<Char> {
+  dead_key = reduced.keys.get(compose) else return Set()
+  typable = reduced.chains.filter((chain, _) => reduced.has_symbols(chain))
+  composed = Set.of(typable.filter((chain, _) => chain[0] == dead_key).values())
+  chained = Set.of(typable.filter((chain, _) => chain[0] != dead_key).values())
+  composed.filter(
+    character => not chained.has(character) and not reduced.has_symbol(:character(character))
+  )
+}
+
 fn Change.row(self) -> List<Text> {
   match @after {
     some(after) => ["changed", symbol_text(@symbol), @before.text(), "-> {sequence_text(after)}"]
@@ -235,15 +246,17 @@ fn Change.row(self) -> List<Text> {
 
 pub data Report { summary: Text, details: Text }
 
-pub fn report(source: Keymap, reduced: Keymap) -> Report {
+pub fn report(source: Keymap, reduced: Keymap, compose: Stroke? = none) -> Report {
   changed_rows = changed(source, reduced).map(change => change.row())
   lost_rows: List<List<Text>> = lost(source, reduced)
     .map((character, before) => ["lost", character_text(character), sequence_text(before)])
 
   sequences = changed_rows.size.with_noun("sequence", "sequences")
   characters = lost_rows.size.with_noun("character", "characters")
-  Report {
-    summary: "{sequences} changed, {characters} lost",
-    details: unicode.format_table((changed_rows + lost_rows).sorted(), []),
+  var summary = "{sequences} changed, {characters} lost"
+  if compose is some(stroke) {
+    summary.add(", {only_by_compose(reduced, stroke).size.with_commas()} only by compose")
   }
+
+  Report { summary, details: unicode.format_table((changed_rows + lost_rows).sorted(), []) }
 }

@@ -111,6 +111,133 @@ test "a chain that can be typed in millions of ways gets one line" with scenario
   })
 }
 
+const many_layers = "layers plain shift altgr altgr+shift fn fn+shift fn+altgr"
+const polish = "{many_layers}\nkey a a A ą Ą\nkey e e E ę Ę\nkey l l L ł Ł\nrequire ą Ą ę Ę ł Ł"
+
+// Ports layouts, each a name and its text, to a target with these lines and only plain and shift.
+fn port_to(target_lines: Str, layouts: [(Text, Text)]) -> CommandResult {
+  write_file("target", "layers plain shift\n{target_lines}")
+  for (name, text) in layouts { write_file("in/{name}.layout", text) }
+  run_command("target in out")
+}
+
+test "a compose key rescues characters, and every summary counts them" with scenarios {
+  scenarios.run(main, autostart: false, () => {
+    pl = "pl: 6 sequences changed, 0 characters lost, 6 only by compose\n"
+    us = "us: 0 sequences changed, 0 characters lost, 0 only by compose\n"
+    expect port_to("strokes 2\nrow a e l\ncompose menu", [("pl", polish), ("us", "key a a A")])
+      == CommandResult { stdout: pl + us }
+    rows = """
+      changed  Ą  altgr+shift+a  -> menu shift+a
+      changed  ą  altgr+a        -> menu a
+      changed  Ę  altgr+shift+e  -> menu shift+e
+      changed  ę  altgr+e        -> menu e
+      changed  Ł  altgr+shift+l  -> menu shift+l
+      changed  ł  altgr+l        -> menu l
+      """
+    expect read_file("out/changes.txt") == "{marker}\n{pl}{rows}\n\n{us}"
+    expect read_file("out/us.layout") == "{marker}layers  plain  shift\nkey a   a      A\n"
+  })
+}
+
+test "too few compose sequences go by priority, or refuse the layout" with scenarios {
+  scenarios.run(main, autostart: false, () => {
+    ported = port_to("strokes 2\nrow a\ncompose menu", [
+      ("base", "{many_layers}\nkey a a A ä Ä @ ä"),
+      ("likes", "inherit base\nprefer ä"),
+      ("needs", "inherit base\nrequire ä Ä @"),
+    ])
+    expect ported == CommandResult {
+      exit_code: 1,
+      stdout: "base: 2 sequences changed, 1 character lost, 2 only by compose\n"
+        + "likes: 3 sequences changed, 1 character lost, 2 only by compose\n",
+      stderr: "needs: refused: the compose key has no room for these required characters: @\n",
+    }
+  })
+}
+
+test "with more strokes, a compose sequence is any two characters, even spaces" with scenarios {
+  scenarios.run(main, autostart: false, () => {
+    ported = port_to("strokes 4\nrow a space\ncompose menu", [
+      ("four", "{many_layers}\nkey a a A ä Ä å Å æ"),
+      ("nine", "inherit four\nkey space space space"),
+    ])
+    expect ported == CommandResult {
+      stdout: "four: 4 sequences changed, 1 character lost, 4 only by compose\n"
+        + "nine: 5 sequences changed, 0 characters lost, 5 only by compose\n",
+    }
+  })
+}
+
+test "a shared table gives way to the rescued, and adds no character" with scenarios {
+  scenarios.run(main, autostart: false, () => {
+    lines = ["s -> ß", "s s -> ß", "s S -> ß", "S s -> S", "S S -> ☃"]
+    ported = port_to("strokes 3\nrow s\ncompose menu", [
+      ("table", "partial\ncompose {lines.join("\ncompose ")}"),
+      ("de", "inherit table\n{many_layers}\nkey s s S ß ẞ §\nrequire ß ẞ §"),
+      ("snow", "inherit table\nkey s s S\nrequire ☃"),
+    ])
+    expect ported == CommandResult {
+      exit_code: 1,
+      stdout: "de: 3 sequences changed, 0 characters lost, 3 only by compose\n",
+      stderr: "snow: refused: the source can't type these required characters: ☃\n",
+    }
+  })
+}
+
+test "a source's own dead:compose isn't counted as the compose key" with scenarios {
+  scenarios.run(main, autostart: false, () => {
+    own = "{many_layers}\nkey a a A ä Ä å Å æ\nkey b b dead:compose\nchain dead:compose a -> á"
+    expect port_to("strokes 2\nrow a b\ncompose menu", [("own", own)]) == CommandResult {
+      stdout: "own: 5 sequences changed, 0 characters lost, 2 only by compose\n",
+    }
+  })
+}
+
+test "what a source has on the compose key is on a missing key" with scenarios {
+  scenarios.run(main, autostart: false, () => {
+    ported = port_to("strokes 2\nrow a comma\ncompose iso", [
+      ("de", "key a a A\nkey comma , ;\nkey iso < >"),
+      ("hu", "key a a A\nkey iso í Í"),
+    ])
+    expect ported == CommandResult {
+      exit_code: 1,
+      stdout: "de: 2 sequences changed, 0 characters lost, 2 only by compose\n",
+      stderr: "hu: refused: í may not move, and the target lacks its key iso\n",
+    }
+  })
+}
+
+test "a sequence that the compose key takes over is counted, but hasn't changed" with scenarios {
+  scenarios.run(main, autostart: false, () => {
+    own = "key a a A\nkey menu dead:compose\nchain dead:compose a -> ą"
+    summary = "own: 1 sequence changed, 0 characters lost, 1 only by compose\n"
+    expect port_to("strokes 2\nrow a\ncompose menu", [("own", own)]).stdout == summary
+    expect read_file("out/changes.txt") == "{marker}\n{summary}dropped  dead:compose  menu\n"
+  })
+}
+
+test "compose lines do nothing if the target has no compose key" with scenarios {
+  scenarios.run(main, autostart: false, () => {
+    ported = port_to("strokes 2\nrow a e l", [
+      ("pl", "{polish}\ncompose a -> ą"),
+      ("some", "{many_layers}\nkey a a A ä\ncompose a -> ä"),
+    ])
+    expect ported == CommandResult {
+      exit_code: 1,
+      stdout: "some: 0 sequences changed, 1 character lost\n",
+      stderr: "pl: refused: no place is left for these required characters: ą Ą ę Ę ł Ł\n",
+    }
+  })
+}
+
+test "a compose key that's in a row stops the run" with scenarios {
+  scenarios.run(main, autostart: false, () => {
+    expect port_to("compose menu\nstrokes 2\nrow a menu", [("us", "key a a A")])
+      == mistake("target: the compose key menu is also in a row")
+  })
+}
+
 test "a comment ends at a carriage return, and doesn't hide the required list" with scenarios {
   with_tool(() => {
     write_file("in/us.layout", "# American\rinherit base\rrequire b\r")
