@@ -3,9 +3,10 @@ import server/scenarios {
   CommandResult, check_concurrent, read_file, remove_file, run_command, write_file,
 }
 import ./helpers { layout_of, press, press_each, target_of }
+import ./inheritance { Layout }
 import ./keymap { Keymap, Stroke }
 import ./notation
-import ./samples { all_sequences, generate }
+import ./samples { all_sequences, generate, generate_with_compose }
 
 const marker = "# Written by fewer-layers. Its next run replaces or removes this file.\n"
 const german = "inherit base\nlayers fn meta\nkey a ä ☃\nrequire ä"
@@ -333,7 +334,7 @@ test "whatever fails, a folder with a list of changes is complete" with scenario
 }
 
 // Reads one layout's changes as its user would, and tries them on the layout that was written.
-fn check_changes(text: Str, source: Keymap, written: Keymap) {
+fn check_changes(text: Str, source: Keymap, written: Keymap, compose: Stroke?) {
   before = all_sequences(source)
   after = all_sequences(written)
   lines = text.lines()
@@ -372,16 +373,28 @@ fn check_changes(text: Str, source: Keymap, written: Keymap) {
 
   expect lost.sorted() == Set.of(before.values()).difference(Set.of(after.values())).keys().sorted()
   expect before.all((was, made) => after.get(was) == made or lost.has(made) or listed.has(was))
-  expect lines[2].words().filter_map(word => word.to_int())
-    == [lines[3..].size - lost.size, lost.size]
+  var counts: List<Int> = [lines[3..].size - lost.size, lost.size]
+  if compose is not none {
+    ordinary = Set.of(after.filter((strokes, _) => strokes[0] != compose).values())
+    counts.push(Set.of(after.values()).difference(ordinary).size)
+  }
+
+  expect lines[2].words().filter_map(word => word.to_int()) == counts
 }
 
-test "what changes.txt says to type works on the layout file beside it" (seed: u32) with scenarios {
-  (layout, drawn) = generate(seed)
+// Runs the command on a drawn layout, whose required characters become preferred ones.
+fn check_run(layout: Layout, drawn: Target) {
   layers = drawn.layers.map(notation.layer_text).join(" ")
-  target_text = "layers {layers}\nstrokes {drawn.max_strokes}\nrow a b"
-  base = "partial\n" + layout_file.format(layout.keymap, target_of("a b c", 3, "altgr fn"))
-  child = "inherit base\nprefer {layout.required.map(notation.character_text).join(" ")}"
+  var target_text = "layers {layers}\nstrokes {drawn.max_strokes}\nrow a b"
+  if drawn.compose_key is some(key) { target_text.add("\ncompose {key}") }
+
+  keys = Set.of(layout.keymap.keys.map((stroke, _) => stroke.key)).keys().join(" ")
+  base = "partial\n" + layout_file.format(layout.keymap, target_of(keys, 3, "altgr fn"))
+  var child = "inherit base\nprefer {layout.required.map(notation.character_text).join(" ")}"
+  for sequence, made in layout.compose_lines {
+    child.add("\ncompose {sequence.map(notation.character_text).join(" ")} -> {made}")
+  }
+
   scenarios.run(main, autostart: false, () => {
     write_file("target", target_text)
     write_file("in/base.layout", base)
@@ -389,6 +402,16 @@ test "what changes.txt says to type works on the layout file beside it" (seed: u
     expect run_command("target in out").exit_code == 0
     written = layout_of(read_file("out/drawn.layout") else panic("no layout was written"))
     text = read_file("out/changes.txt") else panic("no changes were written")
-    check_changes(text, layout.keymap, written.keymap)
+    check_changes(text, layout.keymap, written.keymap, drawn.compose_stroke())
   })
+}
+
+test "what changes.txt says to type works on the layout file beside it" (seed: u32) with scenarios {
+  (layout, drawn) = generate(seed)
+  check_run(layout, drawn)
+}
+
+test "what changes.txt says is true with a compose key too" (seed: u32) with scenarios {
+  (layout, drawn) = generate_with_compose(seed)
+  check_run(layout, drawn)
 }

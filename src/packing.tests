@@ -31,6 +31,15 @@ test "a character that isn't required gets the last stroke, if required chains n
   expect reduce(layout_of("{text}\nrequire @"), target) fails :no_room(['3', '@'])
 }
 
+test "a compose key comes after the search, or after the first attempt if that finds no room" {
+  text = "{crowded}\nchain dead:x e e -> 3\nrequire 1 2 3"
+  target = Target { ..target_of("a b", 3, ""), compose_key: "menu" }
+  packed = reduce(layout_of(text), target)
+  expect packed.typed(press("shift+b")) == 'e' and packed.typed(press("menu a a")) == '@'
+  first = reduce(layout_of("{text}\nrequire @"), target)
+  expect first.typed(press("shift+b")) == '1' and first.typed(press("menu a a")) == '3'
+}
+
 test "a search that's cut short doesn't say that there's no room" {
   source = layout_of(crowded).keymap
   target = target_of("a b", 3, "")

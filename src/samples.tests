@@ -46,6 +46,27 @@ pub fn generate(seed: u32, has_stray_chains: Bool = true) -> (Layout, Target) {
   (layout, target_of("a b", 1 + rng.below(3), pick(edit rng, ["", "altgr", "alt alt+shift"])))
 }
 
+// Crowds a layout further, and gives it compose lines. The source may use the compose key.
+pub fn generate_with_compose(seed: u32) -> (Layout, Target) {
+  (drawn, target) = generate(seed)
+  var rng = random.new(seed +% 1), layout = drawn
+  for at, character in "!Ä~åÅ¹ėĖ§&ąĄ".char_list().first_items(rng.below(13)) {
+    layout.keymap.add_key(Stroke { layer: ["fn"], key: "k{at}" }, :character(character))
+  }
+
+  var characters = layout.keymap.sequences().keys()
+  rng.shuffle(edit characters)
+  layout.required = characters.first_items(rng.below(16))
+  characters.push('☃')
+  for _ in 0..rng.below(200) {
+    sequence = List.filled_by(1 + rng.below(2), _ => characters[rng.below(characters.size)])
+    layout.compose_lines[sequence] = characters[rng.below(characters.size)]
+  }
+
+  compose_key = pick(edit rng, ["c", "menu"])
+  (layout, Target { ..target, max_strokes: 2 + rng.below(2), compose_key })
+}
+
 // Feeds strokes to a keymap one at a time, as an input system would, and returns what appears.
 fn play(keymap: Keymap, strokes: [Stroke]) -> List<Char> {
   var pending = List<Symbol>(), appeared = List<Char>()
