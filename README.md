@@ -32,7 +32,7 @@ For each symbol in turn, that gives all of its strokes in the source, sorted as 
     row q w e r t y
     row a s d f g h
 
-`layers` has the modifier combinations that the system knows, easiest first, and includes `plain` and `shift`. `strokes` is its longest sequence, so 1 means no dead keys and 2 means no chains of them. Each `row` names keys from left to right.
+`layers` has the modifier combinations that the system knows, easiest first, and includes `plain` and `shift`. `strokes` is its longest sequence, so 1 means no dead keys and 2 means no chains of them. Each `row` names keys from left to right. It may also have [a compose key](#a-compose-key).
 
 ## A layout
 | Line | Meaning |
@@ -42,6 +42,7 @@ For each symbol in turn, that gives all of its strokes in the source, sorted as 
 | `layers plain shift altgr+shift` | The columns of the `key` lines below. At first they're `plain shift`. |
 | `key e e E dead:acute` | A key's name, and what it does on each layer. `--` leaves a layer as it's inherited, and `none` empties it. |
 | `chain dead:acute e -> é` | A dead key, the symbols that follow it, and the result. `-> none` removes an inherited chain. |
+| `compose s s -> ß` | Choose a sequence for the target's [compose key](#a-compose-key). `-> none` removes an inherited one. |
 | `require a..z ä €` | Refuse the layout unless these can be typed. |
 | `prefer « »` | Place these next after the required ones. |
 | `# …` | A comment, which takes a whole line. |
@@ -57,11 +58,36 @@ Only a character with no sequence that fits is given a place. The required ones 
 2. A free stroke: on the key of a character that it resembles (`ø` on O, `€` on E, `Ä` with `ä`), on its old key, or else nearby.
 3. An unused pair of a dead key and one more stroke, chosen by resemblance too.
 
-If none is left, the character is lost.
+If none is left, the character is lost, unless a compose key rescues it.
 
 If that happens to a required character, there may still be room, since chains of three or more symbols can share their first two. So the program searches for long chains of the source's that would make room, brings those back first, and starts again. The layout is refused if there are none, or if there are too many choices to try, and the reason says which.
 
 A layout whose reduced form would type no character is refused too. If no other reason applies, the reason is "it would type nothing". A `partial` file may type nothing.
+
+## A compose key
+A target can set one key aside, by a line like `compose menu`. That key can't be in a `row`, and `strokes` has to be 2 or more. What a source has on it is treated as on a missing key.
+
+    tmp/main example/compose/recovery.target example/compose/layouts tmp/composed
+
+That ports some Polish keys to plain and shift alone. [Its changes](example/compose/changes.txt) include a sequence that the layout chose, and one that the program did:
+
+    pl: 10 sequences changed, 0 characters lost, 10 only by compose
+    changed  ą  altgr+a        -> menu comma a
+    changed  ę  altgr+e        -> menu e e
+
+A compose sequence is the key, plain, and then one character if `strokes` is 2, and otherwise two. Those can be any characters that the reduced layout has on a stroke, space included, but not dead keys. The key opens no other place.
+
+A layout may choose sequences, by lines like `compose s s -> ß` and `compose s -> ß`. It can have both lengths. Another length, a dead key or two results for one sequence in one file is a mistake. The lines are inherited like chains, but the source doesn't type them. A line is usable if it gives a compose sequence, for a character that the source can type. The others are ignored, so layouts can share a table.
+
+A layout is first arranged as above. If the search finds no room or gives up, its first attempt is used. Then:
+
+1. The characters that would be lost are rescued, as many as there are compose sequences. Required and then preferred ones come first, as listed, then ASCII, and then the rest. Within those last two, fewer strokes in the source comes first, and then the lower code point.
+2. Every usable line is honored, even if its character has another place. If that leaves too few sequences for the rescued, as few lines as possible give way, starting from the last sequence in code point order. A rescued character's only remaining line never does.
+3. Each rescued character without a line takes an unused sequence, in step 1's order. If any ends in a character that it resembles, it takes such a one.
+
+If a required character isn't rescued, the layout is refused because "the compose key has no room" for it. That replaces "no place is left" and "gave up", and another arrangement might have had room.
+
+The reduced layout has `dead:compose` on the key, and a `chain` line for each sequence. If the source has that dead key on a stroke, the name is the first that it lacks of `dead:compose2`, `dead:compose3` and so on. A layout that uses no compose sequence gets no such key. Each summary counts the rescued characters, as "only by compose".
 
 ## What's proved and what's tested
 The proofs begin with the files as they've been parsed, and end before the results are turned into text.

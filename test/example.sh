@@ -8,3 +8,7 @@ diff "$example/changes.txt" reduced/changes.txt
 
 "$PROGRAM" "$example/recovery.target" reduced again
 diff reduced/de.layout again/de.layout
+
+# README.md's other example has a compose key.
+"$PROGRAM" "$example/compose/recovery.target" "$example/compose/layouts" composed
+diff "$example/compose/changes.txt" composed/changes.txt

@@ -36,6 +36,11 @@ awk 'BEGIN {
 "$PROGRAM" target wide reduced > summary
 grep -qx "huge: 6,100 sequences changed, 14,220 characters lost" summary
 
+# A compose key rescues one more for each of the 280 characters on a stroke.
+{ cat target; printf '\ncompose menu\n'; } > composing
+"$PROGRAM" composing wide reduced > summary
+grep -qx "huge: 6,380 sequences changed, 13,940 characters lost, 280 only by compose" summary
+
 # Each pair of dead keys begins 50 of those chains, so with three strokes they can all be required.
 sed 's/strokes 2/strokes 3/' target > longer
 echo "require U+4E00..U+9C1F" >> wide/huge.layout
@@ -58,6 +63,33 @@ code=0
 "$PROGRAM" narrow hard reduced 2> refusal || code=$?
 test "$code" = 1
 grep -q "^dense: refused: gave up looking for places for these required characters: " refusal
+
+# With a compose key, the first attempt is used. It places 42, and has 21 x 21 compose sequences.
+sed 's/ altgr//; s/strokes 2/strokes 3/' composing > narrow_composing
+code=0
+"$PROGRAM" narrow_composing hard reduced 2> refusal || code=$?
+test "$code" = 1
+grep -qxE "dense: refused: the compose key has no room for these required characters:( [^ ]+){17}" refusal
+
+# Two more letters make enough of them, though the search still gives up.
+echo "key k21 b B" >> hard/dense.layout
+"$PROGRAM" narrow hard reduced 2>&1 | grep -q "^dense: refused: gave up"
+"$PROGRAM" narrow_composing hard reduced > summary
+grep -q ", 0 characters lost, 496 only by compose" summary
+
+# 200 characters make 40,000 compose sequences. Each has a line, and 50,000 characters need one.
+mkdir full
+awk 'BEGIN {
+  for (n = 0; n < 100; n++) printf "key k%d U+%X U+%X\n", n, 44032 + n, 44132 + n
+  print "layers fn"
+  for (n = 0; n < 50000; n++) printf "key extra%d U+%X\n", n, 131072 + n
+  for (n = 0; n < 40000; n++) {
+    printf "compose U+%X U+%X -> U+%X\n", 44032 + n % 200, 44032 + n / 200, 161072 + n % 15000
+  }
+}' > full/table.layout
+
+"$PROGRAM" narrow_composing full reduced > summary
+grep -qx "table: 40,000 sequences changed, 10,000 characters lost, 40,000 only by compose" summary
 
 # A chain of 1,000 dead keys, each on two strokes, has 2^1000 ways. They all break, and then all fit.
 mkdir long
