@@ -88,6 +88,12 @@ pub fn queue(draft: Draft, listed: [Char]) -> List<Homeless> {
 
 // Lists the characters that `arranged` loses, in the order that a compose key rescues them.
 pub fn rescue_order(source: Keymap, arranged: Keymap, listed: [Char]) -> List<Char> {
+  claim result.all_distinct(character => character)
+  claim every character: Char {
+    result.has(character)
+      == (source.has_character(character) and not arranged.has_character(character))
+  }
+
   ranks = ranks_in(listed)
   kept = arranged.sequences()
   sequences = source.sequences()
