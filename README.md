@@ -96,9 +96,9 @@ The proofs begin with the files as they've been parsed, and end before the resul
 - Plain and shifted letters and digits stay on every stroke that the target has, and each is still on a plain or shifted stroke where it was.
 - A sequence has at most one result, and one that types a character never begins another.
 - Every sequence that fits the target types what it did before.
-- No key, layer or length of sequence is used that the target lacks.
-- It types no character that the source couldn't, and has no dead key that the source lacks. No stroke is added on the space bar, or on a key that the source doesn't use.
-- No character is lost while one of the target's other strokes is empty, or a pair that begins with a dead key is unused. A different arrangement might still lose fewer.
+- No key, layer or length of sequence is used that the target lacks. The compose key's plain stroke counts as the target's for this rule.
+- It types no character that the source couldn't, and apart from the compose key, it has no dead key that the source lacks. No other stroke is added on the space bar, or on a key that the source doesn't use.
+- No character is lost while one of the target's other strokes is empty, or a pair that begins with a dead key is unused, leaving aside pairs with the compose key. A different arrangement might still lose fewer.
 
 That it types at least one character, and every required one, is checked on every run, and it's proved that no layout gets past those checks.
 
@@ -106,10 +106,17 @@ That it types at least one character, and every required one, is checked on ever
 - A layout is never refused if its plain and shifted letters and digits can stay or are spares, some character has a sequence that fits, and each required one does.
 - A letter or digit that "may not move" is plain or shifted, is on a stroke that the target lacks, and isn't a spare.
 - The characters that "the source can't type" are exactly the required ones that it can't.
-- Those for which "no place is left", or the search "gave up", are required and have no sequence that fits. An attempt that used up every place left them out.
+- Those for which "no place is left", or the search "gave up", are required and have no sequence that fits. An attempt that used up every place left them out, and the target has no compose key.
+- Those for which "the compose key has no room" are exactly the required ones that the first attempt can't type with that key added, and none of its compose sequences was spare.
 - If "it would type nothing", no other reason applies, and no character could be typed even after relocation.
 
 That no other arrangement would have held them, when no place is left, is only tested. The tests use small layouts, with `strokes` from 1 to 4. If the search gave up, there may be such an arrangement. That can only happen if `strokes` is 3 or more.
+
+**A compose key.** All of the above holds with one. It's also proved that:
+- A layout that's written without it is written with it, unless a check below stops the run. Each sequence that it had types the same, and only compose sequences are new.
+- No character is lost while a compose sequence is unused, or is spent on a character that can be typed another way. Strokes that stand for the same characters count as one sequence.
+
+Which characters are rescued, which lines are honored, which sequence each character takes, and the count in the summary are only tested, against models. So is the order of a refusal's list. The dead key's name is tested by examples.
 
 **The list of changes.** It's proved that:
 - Each old sequence that has its own line gave its character or dead key and no longer does. Each new one gives it, and a dropped dead key is on no key.
@@ -122,7 +129,7 @@ That a chain with more than 100 ways gets no second line is only tested, and so 
 
 **Inheritance.** It's proved that:
 - A layout is made from itself, all its ancestors and no other file.
-- A file's own line decides a stroke or a chain. If it has none, it follows the last parent that has one, passing over a line from an ancestor that an earlier parent shares.
+- A file's own line decides a stroke, a chain or a compose line. If it has none, it follows the last parent that has one, passing over a line from an ancestor that an earlier parent shares.
 - A chain with a symbol that's on no key is left out.
 - A character is required just if one of those files requires it.
 
@@ -133,6 +140,6 @@ The order of the required list, the preferred list and which families count as m
 - No other file is removed.
 - A run that finishes writing has removed or rewritten every one of them, and has saved changes.txt and a file for each result.
 
-**Checked as it runs.** If inheritance found no line for something that an ancestor mentions, the search for room chose a chain that can't be brought back, or the program miscounted the free places, it would stop before writing anything.
+**Checked as it runs.** If inheritance found no line for something that an ancestor mentions, the search for room chose a chain that can't be brought back, or the program miscounted the free places or the compose sequences, it would stop before writing anything.
 
 **Also only tested:** parsing the files and spelling the results, that the command writes the right results and none for a refused layout, priority and resemblance, links between the folders, and runs that overlap or crash. One test runs the command on drawn layouts, and tries each line of changes.txt on the layout file beside it.

@@ -52,14 +52,20 @@ pub spec fn has_no_free_stroke(reduced: Keymap, source: Keymap, target: Target) 
   }
 }
 
-pub spec fn has_no_free_pair(reduced: Keymap) -> Bool {
-  every _, first in reduced.keys {
-    every _, second in reduced.keys { first is :character(_) or reduced.uses_pair(first, second) }
+// The compose key opens no pairs.
+pub spec fn has_no_free_pair(reduced: Keymap, target: Target) -> Bool {
+  every start, first in reduced.keys {
+    every end, second in reduced.keys {
+      first is :character(_)
+        or target.is_compose(start)
+        or target.is_compose(end)
+        or reduced.uses_pair(first, second)
+    }
   }
 }
 
 pub spec fn is_full(reduced: Keymap, source: Keymap, target: Target) -> Bool {
-  has_no_free_stroke(reduced, source, target) and has_no_free_pair(reduced)
+  has_no_free_stroke(reduced, source, target) and has_no_free_pair(reduced, target)
 }
 
 pub spec fn is_from(source: Keymap, symbol: Symbol) -> Bool {
@@ -92,6 +98,7 @@ pub type Draft {
   claim keeps_what_fits(@reduced, @source, @target)
   claim stays_within(@reduced, @target)
   claim invents_nothing(@reduced, @source, @target)
+  claim @reduced.can_type_its_chains()
 
 pub spec fn Draft.is_free(self, stroke: Stroke) -> Bool {
   is_offered(@source, @target, stroke) and not @reduced.keys.has(stroke)
@@ -109,6 +116,7 @@ fn key_fits(target: Target, stroke: Stroke, symbol: Symbol) -> Bool {
 
 fn fitting_keys(source: Keymap, target: Target) -> Keymap {
   claim result.chains.is_empty() and stays_within(result, target) and source.includes(result)
+  claim every stroke, _ in result.keys { target.has_stroke(stroke) }
   claim every stroke, symbol in source.keys {
     if key_fits(target, stroke, symbol) { result.keys.get(stroke) == symbol }
   }
@@ -135,6 +143,7 @@ pub fn Draft.new(source: Keymap, target: Target) -> Draft {
 
   kept = fitting_keys(source, target)
   proof keymap.keeps_symbols(kept, source)
+  prove every stroke, _ in kept.keys { not target.is_compose(stroke) }
   var reduced = copy kept
   for chain, character in source.chains {
     invariant every _, made in reduced.chains { source.has_character(made) }
@@ -163,7 +172,9 @@ pub fn Draft.can_add_chain(self, chain: [Symbol]) -> Bool {
 }
 
 pub fn Draft.add_chain(edit self, chain: Chain, character: Char) {
-  proved require @can_add_chain(chain), @source.has_character(character)
+  proved require @can_add_chain(chain),
+    @reduced.has_symbols(chain),
+    @source.has_character(character)
   claim @extends(old self) and @reduced.chains.get(chain) == character
   claim identical(@reduced.keys, old @reduced.keys)
 

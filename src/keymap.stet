@@ -68,6 +68,11 @@ pub spec fn Keymap.includes(self, other: Keymap) -> Bool {
     and every chain, character in other.chains { @chains.get(chain) == character }
 }
 
+// No chain is waiting for a symbol, so a new key can't bring one to life.
+pub spec fn Keymap.can_type_its_chains(self) -> Bool {
+  every chain, _ in @chains { @has_symbols(chain) }
+}
+
 // It's the same as `can_type`, but is easier to follow as keys and chains are added.
 pub spec fn Keymap.has_character(self, character: Char) -> Bool {
   @has_symbol(:character(character))
@@ -183,6 +188,22 @@ pub fn Keymap.sequences(self) -> Map<Char, List<Stroke>> {
 pub proof fn has_one_result(keymap: Keymap, strokes: [Stroke], size: Int) {
   require 0 <= size < strokes.size
   claim keymap.meaning(strokes[..size]) is none or keymap.meaning(strokes) is none
+}
+
+pub proof fn types_its_characters(keymap: Keymap) {
+  claim every character: Char {
+    keymap.can_type(character) == keymap.has_character(character)
+  }
+
+  prove every symbol, stroke in keymap.easiest {
+    if symbol is :character(character) { keymap.meaning([stroke]) == character }
+  }
+
+  prove every chain, made in keymap.chains {
+    if keymap.has_symbols(chain) {
+      keymap.meaning(chain.map(symbol => keymap.easiest[symbol])) == made
+    }
+  }
 }
 
 pub proof fn keeps_characters(earlier: Keymap, later: Keymap) {

@@ -94,7 +94,7 @@ pub fn best_pair(draft: Draft, homeless: Homeless) -> Chain? {
     draft.can_add_chain(found) and draft.reduced.has_symbols(found)
   }
 
-  claim if result is none { has_no_free_pair(draft.reduced) }
+  claim if result is none { has_no_free_pair(draft.reduced, draft.target) }
 
   wish = wish_of(draft, homeless)
   symbols = draft.reduced.symbols()

@@ -91,12 +91,20 @@ fn untypable(characters: [Char], keymap: Keymap) -> List<Char> {
   characters.filter(character => not sequences.has(character))
 }
 
-fn arrange(layout: Layout, target: Target, first_chains: Map<Char, Chain> = Map()) -> Keymap {
-  claim invents_nothing(result, layout.keymap, target)
-  claim keeps_what_fits(result, layout.keymap, target) and stays_within(result, target)
-  claim is_full(result, layout.keymap, target) or every character: Char {
-    if layout.keymap.has_character(character) { result.has_character(character) }
+spec fn is_arranged(reduced: Keymap, source: Keymap, target: Target) -> Bool {
+  loses_nothing = every character: Char {
+    if source.has_character(character) { reduced.has_character(character) }
   }
+
+  invents_nothing(reduced, source, target)
+    and reduced.can_type_its_chains()
+    and keeps_what_fits(reduced, source, target)
+    and stays_within(reduced, target)
+    and (is_full(reduced, source, target) or loses_nothing)
+}
+
+fn arrange(layout: Layout, target: Target, first_chains: Map<Char, Chain> = Map()) -> Keymap {
+  claim is_arranged(result, layout.keymap, target)
 
   var draft = Draft(layout.keymap, target)
   relocation.bring_back_all(edit draft, first_chains)
@@ -109,6 +117,22 @@ data Arrangement { keymap: Keymap, shortage: Refusal? = none }
 
 // Keeps its first attempt, unless that leaves out a required character and the search finds room.
 fn best_arrangement(layout: Layout, target: Target) -> Arrangement {
+  claim is_arranged(result.keymap, layout.keymap, target)
+  claim result.shortage is none or result.shortage is some(:no_room(_) | :gave_up(_))
+  claim if result.shortage is none {
+    every character in layout.required { result.keymap.can_type(character) }
+  }
+
+  claim if result.shortage is not none or layout.required.is_empty() {
+    identical(result.keymap, arrange(layout, target))
+  }
+
+  claim if result.shortage is some(:no_room(named) | :gave_up(named)) {
+    not named.is_empty() and every character in named {
+      layout.required.has(character) and not result.keymap.can_type(character)
+    }
+  }
+
   first = arrange(layout, target)
   unplaced = untypable(layout.required, first)
   if unplaced.is_empty() { return Arrangement { keymap: first } }
@@ -127,6 +151,11 @@ pub fn reduce(layout: Layout, target: Target) -> Keymap {
   claim if succeeds { keeps_what_fits(result, layout.keymap, target) }
   claim if succeeds { stays_within(result, target) }
   claim if succeeds { invents_nothing(result, layout.keymap, target) }
+
+  // It's arranged as if there were no compose key, which then only adds.
+  claim if succeeds {
+    compose.only_adds(result, best_arrangement(layout, target.without_compose()).keymap, target)
+  }
 
   // Someone can type on it.
   claim if succeeds {
@@ -169,9 +198,16 @@ pub fn reduce(layout: Layout, target: Target) -> Keymap {
     }
   }
 
-  // No character is lost while there's a free place. The compose key opens no pairs.
-  claim if succeeds
-      and not is_full(best_arrangement(layout, target).keymap, layout.keymap, target) {
+  // No character is lost while there's a free place.
+  claim if succeeds and not is_full(result, layout.keymap, target) {
+    every character: Char {
+      if layout.keymap.can_type(character) { result.can_type(character) }
+    }
+  }
+
+  // Nor while a compose sequence is unused, or is spent on a character that can be typed another
+  // way.
+  claim if succeeds and not compose.has_none_spare(result, target) {
     every character: Char {
       if layout.keymap.can_type(character) { result.can_type(character) }
     }
@@ -198,7 +234,7 @@ pub fn reduce(layout: Layout, target: Target) -> Keymap {
     }
   }
 
-  claim if fails Refusal(:no_room(named) | :gave_up(named)) {
+  claim if fails Refusal(:no_room(named) | :gave_up(named) | :compose_full(named)) {
     not named.is_empty() and every character in named {
       layout.required.has(character)
         and layout.keymap.can_type(character)
@@ -209,15 +245,30 @@ pub fn reduce(layout: Layout, target: Target) -> Keymap {
   // Those characters were left out of an attempt that used every place. That no other arrangement
   // would have held them is only tested.
   claim if fails Refusal(:no_room(named) | :gave_up(named)) {
-    is_full(arrange(layout, target), layout.keymap, target)
-      and every character in named { not arrange(layout, target).can_type(character) }
+    first = arrange(layout, target.without_compose())
+    target.compose_key is none
+      and is_full(first, layout.keymap, target)
+      and every character in named { not first.can_type(character) }
+  }
+
+  // With a compose key, they're just those that were still left out once it had no sequence spare.
+  claim if fails Refusal(:compose_full(named)) {
+    composed = compose.add_key(arrange(layout, target.without_compose()), layout, target)
+    target.compose_key is not none
+      and compose.has_none_spare(composed, target)
+      and every character: Char {
+        named.has(character)
+          == (layout.required.has(character) and not composed.can_type(character))
+      }
   }
 
   // No other reason applies, and nothing could be typed even after relocation.
   claim if fails Refusal(:types_nothing) {
     layout.required.is_empty()
       and (every stroke, _ in layout.keymap.keys { not is_stranded(layout.keymap, target, stroke) })
-      and every character: Char { not arrange(layout, target).can_type(character) }
+      and every character: Char {
+        not arrange(layout, target.without_compose()).can_type(character)
+      }
   }
 
   if first_stranded(layout.keymap, target) is some((character, stroke)) {
@@ -227,14 +278,48 @@ pub fn reduce(layout: Layout, target: Target) -> Keymap {
   absent = untypable(layout.required, layout.keymap)
   if not absent.is_empty() { fail Refusal.not_in_source(absent) }
 
-  arranged = best_arrangement(layout, target)
+  arranged = best_arrangement(layout, target.without_compose())
+  spec without = arranged.keymap
+  prove every stroke, _ in without.keys { not target.is_compose(stroke) }
+  prove is_arranged(without, layout.keymap, target)
   reduced = compose.add_key(arranged.keymap, layout, target)
+  proof keymap.keeps_characters(without, reduced)
+  proof keymap.types_its_characters(without)
+  proof keymap.types_its_characters(reduced)
+  prove every character: Char {
+    if has_fitting_sequence(layout.keymap, target, character) { reduced.can_type(character) }
+  }
+
   if arranged.shortage is some(refusal) {
     if target.compose_key is none { fail refusal }
     left_out = untypable(layout.required, reduced)
+    prove left_out.is_empty()
+      or (layout.required.has(left_out[0]) and not reduced.can_type(left_out[0]))
     if not left_out.is_empty() { fail Refusal.compose_full(left_out) }
   }
 
-  if reduced.sequences().is_empty() { fail Refusal.types_nothing }
+  typable = reduced.sequences()
+  if typable.is_empty() { fail Refusal.types_nothing }
+  prove reduced.can_type(typable.key_at(0))
+  prove every character: Char {
+    if reduced.has_character(character) { layout.keymap.has_character(character) }
+  }
+
   reduced
+}
+
+// A layout that's written without the compose key is written with it, and each of its sequences
+// types the same. Nothing calls this, since it's only here to be proved.
+pub fn compose_key_only_adds(layout: Layout, target: Target) -> ProofOnly<Bool> {
+  claim succeeds and result
+
+  plain_target = target.without_compose()
+  prove identical(plain_target.without_compose(), plain_target)
+  prove every stroke: Stroke {
+    is_stranded(layout.keymap, target, stroke) == is_stranded(layout.keymap, plain_target, stroke)
+  }
+
+  without = reduce(layout, plain_target) catch _ { return proof_only(true) }
+  reduced = reduce(layout, target)
+  proof_only(compose.only_adds(reduced, without, target))
 }

@@ -82,7 +82,7 @@ fn place_on_pair(edit draft: Draft, homeless: Homeless) -> Bool {
   claim if result {
     draft.reduced.has_character(homeless.character)
   } else {
-    has_no_free_pair(draft.reduced)
+    has_no_free_pair(draft.reduced, draft.target)
   }
 
   pair = places.best_pair(draft, homeless) else return false

@@ -29,6 +29,8 @@ pub spec fn Target.is_compose(self, stroke: Stroke) -> Bool {
   @compose_key == stroke.key and stroke.layer.is_empty()
 }
 
+pub fn Target.without_compose(self) -> Target { Target { ..self, compose_key: none } }
+
 // Counts the steps along rows and columns, if the target has both keys.
 pub fn Target.distance(self, first: Str, second: Str) -> Int? {
   start = try @keys.get(first)
