@@ -67,6 +67,12 @@ fn first_stranded(source: Keymap, target: Target) -> (Char, Stroke)? {
     (stroke, symbol) => symbol is :character(character) and is_anchored(character, stroke)
   )
   staying = Set.of(anchored.filter((stroke, _) => target.has_stroke(stroke)).values())
+  prove every symbol in staying {
+    symbol is :character(character) and any home, _ in source.keys {
+      is_home(source, home, character) and target.has_stroke(home)
+    }
+  }
+
   prove every stroke, symbol in source.keys {
     if is_stranded(source, target, stroke) { anchored.has(stroke) and not staying.has(symbol) }
   }
