@@ -319,13 +319,13 @@ pub fn reduce(layout: Layout, target: Target) -> Keymap {
 pub fn compose_key_only_adds(layout: Layout, target: Target) -> ProofOnly<Bool> {
   claim succeeds and result
 
-  plain_target = target.without_compose()
-  prove identical(plain_target.without_compose(), plain_target)
+  bare_target = target.without_compose()
+  prove identical(bare_target.without_compose(), bare_target)
   prove every stroke: Stroke {
-    is_stranded(layout.keymap, target, stroke) == is_stranded(layout.keymap, plain_target, stroke)
+    is_stranded(layout.keymap, target, stroke) == is_stranded(layout.keymap, bare_target, stroke)
   }
 
-  without = reduce(layout, plain_target) catch _ { return proof_only(true) }
+  without = reduce(layout, bare_target) catch _ { return proof_only(true) }
   reduced = reduce(layout, target)
   proof_only(compose.only_adds(reduced, without, target))
 }
