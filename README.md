@@ -107,7 +107,7 @@ That it types at least one character, and every required one, is checked on ever
 - A letter or digit that "may not move" is plain or shifted, is on a stroke that the target lacks, and isn't a spare.
 - The characters that "the source can't type" are exactly the required ones that it can't.
 - Those for which "no place is left", or the search "gave up", are required and have no sequence that fits. An attempt that used up every place left them out, and the target has no compose key.
-- Those for which "the compose key has no room" are exactly the required ones that the first attempt can't type with that key added, and none of its compose sequences was spare.
+- Those for which "the compose key has no room" are exactly the required ones that the first attempt can't type with that key added. Every compose sequence went to a character with no other place.
 - If "it would type nothing", no other reason applies, and no character could be typed even after relocation.
 
 That no other arrangement would have held them, when no place is left, is only tested. The tests use small layouts, with `strokes` from 1 to 4. If the search gave up, there may be such an arrangement. That can only happen if `strokes` is 3 or more.
