@@ -1,7 +1,8 @@
 # Notes
 
 ## Open questions
-- changes.txt has no line for the compose key itself, but what if the source had a dead key of its own there? It's listed as changed or dropped, as on any missing key, since that stroke no longer does what it did.
+- What if pins leave no room for a required character? They give way, since rule 8 forbids refusing a layout that has room. Each is kept if there's still room with those kept before it, going by code point and then by stroke as text.
+- Should such a pin stay if a compose key could rescue the required character? It stays only if the layout would be refused without that key. Otherwise the key would change what the pin's stroke types, against rule 13.
 
 ## Rules that must always hold
 1. Every plain or shifted letter or digit on a key that the target has stays there, and a written layout types each of my plain and shifted letters and digits on a plain or shifted stroke where it always was.
@@ -14,12 +15,14 @@
 8. A refusal's reason is true. If it says that no place is left, no arrangement had room for my required characters. If it says that the compose key has no room, it promises nothing about other arrangements.
 9. If a sequence of mine stopped working, a line of changes.txt covers it and gives one that works, or says that its character is lost, however many ways there were to type it.
 10. A written layout types nothing that its source couldn't.
-11. A stroke, a chain or a compose line that my layout doesn't mention does what it does in one of its parents.
+11. A stroke, a chain, a compose line or a pin that my layout doesn't mention does what it does in one of its parents.
 12. A written layout types at least one character.
 13. A compose key only adds. A layout that's written without it is written with it, and each sequence that it had without it types the same.
 14. No character is lost while a compose sequence is unused, or is spent on a character that can be typed another way.
+15. Each pin of a written layout either types its character or is listed as skipped, never both.
+16. A layout with no pins gives the same result as it did before there were pins.
 
-They all hold for a layout with its compose key. In 1 and 3, what my source has on that key is on a key that the target lacks.
+They all hold for a layout with its pins and its compose key. In 1 and 3, what my source has on that key is on a key that the target lacks.
 
 ## Other rules
 - The program reads only its own formats, and knows the recovery screen only from the target file. XKB, KLC or CLDR layouts have to be converted first.
@@ -38,10 +41,14 @@ They all hold for a layout with its compose key. In 1 and 3, what my source has 
 - A dead key that fits stays, even if none of its chains do. If the target has no dead keys, its stroke becomes free.
 - If places are too few for the listed characters, for ASCII or for the rest, the source's dead keys get free strokes just before that group chooses, to open more pairs.
 - A character that isn't required can take a stroke ahead of the listed ones, if the search for room brings back a required character's chain that needs it.
-- That search gives up after two million steps. The refusal then says "gave up", and not "no place is left". Both name the required characters that the first attempt left out. A target with a compose key gives neither reason, even for a layout with no compose sequence.
+- That search gives up after two million steps. The refusal then says "gave up", and not "no place is left". Both name the required characters that the first attempt left out, with no pins. A target with a compose key gives neither reason, even for a layout with no compose sequence.
 - A small letter avoids shifted layers, and a character that can't have a key that it resembles avoids those that others are waiting for.
 - A rescued character with no line ends its sequence in the closest lookalike that it can, and doubles that if it can, as in `menu a a`. Those that can't have a lookalike take what the others leave, beginning with the characters that need fewest modifiers.
 - A layout that uses none of its compose sequences gets no compose key.
+- A source's own dead key on the compose key is listed as changed or dropped, as on any missing key.
+- A pin is skipped if its stroke has another character or a dead key that fits.
+- A pin doesn't make a letter or digit a spare.
+- A pin's plain stroke may be written as `e` or as `plain+e`.
 - changes.txt gives a character's compose sequence if that's now its easiest, even if it has another place, unless its own chain came back.
 - A rescued character whose compose sequence is the very strokes that typed it in the source is counted as "only by compose", but those strokes get no line.
 - A lost character is listed once, with its easiest old sequence.
