@@ -10,6 +10,7 @@ pub data Layout {
   required: List<Char>,
   preferred: List<Char>,
   compose_lines: Map<List<Char>, Char>,  // These are for the target. The source doesn't type them.
+  pins: Map<Stroke, Char>,               // So are these.
 }
 
 spec fn has_heir(files: Map<Text, LayoutFile>, names: [Text], ancestor: Text) -> Bool {
@@ -127,7 +128,7 @@ spec fn is_inherited<K: Key + Copy + Owned, V: Copy + Owned + Equal>(
     and value == own[key]
 }
 
-// `lines` has the strokes, the chains or the compose lines of each file in `names`.
+// `lines` has the strokes, the chains, the compose lines or the pins of each file in `names`.
 fn combine<K: Key + Copy + Owned, V: Copy + Owned + Equal>(
   files: Map<Text, LayoutFile>,
   names: [Text],
@@ -219,6 +220,12 @@ fn compose_lines(files: Map<Text, LayoutFile>, names: [Text]) -> Map<Text, Map<L
   Map.of(names, name => (name, files[name].compose_lines))
 }
 
+fn pin_lines(files: Map<Text, LayoutFile>, names: [Text]) -> Map<Text, Map<Stroke, Char?>> {
+  claim every name in names { result.get(name) == files[name].pins }
+
+  Map.of(names, name => (name, files[name].pins))
+}
+
 pub fn resolve(files: Map<Text, LayoutFile>, name: Str) -> Layout {
   require files.has(name)
 
@@ -254,6 +261,15 @@ pub fn resolve(files: Map<Text, LayoutFile>, name: Str) -> Layout {
     }
   }
 
+  // And for a pin, whether or not it can be honored.
+  claim if succeeds {
+    names = lineage(files, name)
+    lines = pin_lines(files, names)
+    every stroke: Stroke {
+      is_inherited(files, names, lines, stroke, result.pins.get(stroke))
+    }
+  }
+
   // It requires just what it or any ancestor does.
   claim if succeeds {
     every character: Char {
@@ -281,5 +297,6 @@ pub fn resolve(files: Map<Text, LayoutFile>, name: Str) -> Layout {
     required: required.keys(),
     preferred: preferred.keys(),
     compose_lines: combine(files, names, compose_lines(files, names)),
+    pins: combine(files, names, pin_lines(files, names)),
   }
 }

@@ -50,6 +50,16 @@ test "compose lines are inherited, overridden and removed, but the source doesn'
   expect layout.keymap.sequences().keys() == ['s']
 }
 
+test "pins are inherited, overridden and removed by stroke, but the source doesn't type them" {
+  layout = resolve_first([
+    ("child", "inherit table\nkey s s none\npin shift+fn+s -> §\npin fn+o -> none\npin fn+b -> ß"),
+    ("table", "pin shift+s -> ß\npin fn+shift+s -> ẞ\npin fn+o -> ø"),
+  ])
+  expect layout.pins.map((stroke, pinned) => "{notation.stroke_text(stroke)} {pinned}").sorted()
+    == ["fn+b ß", "fn+shift+s §", "shift+s ß"]
+  expect layout.keymap.sequences().keys() == ['s']
+}
+
 fn complaint(files: [(Str, Str)]) -> Text {
   _ = resolve_first(files) catch e { return e.message }
   "accepted"

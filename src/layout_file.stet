@@ -11,13 +11,14 @@ pub fn name_of(file_name: Str) -> Str? {
   if file_name.starts_with(".") { none } else { file_name.strip_suffix(suffix) }
 }
 
-// A stroke, a chain or a compose line that maps to none takes away an inherited one.
+// A stroke, a chain, a compose line or a pin that maps to none takes away an inherited one.
 pub data LayoutFile {
   parents: List<Text> = [],
   is_partial: Bool = false,  // It's only there to be inherited, and isn't ported.
   keys: Map<Stroke, Symbol?> = Map(),
   chains: Map<List<Symbol>, Char?> = Map(),
   compose_lines: Map<List<Char>, Char?> = Map(),
+  pins: Map<Stroke, Char?> = Map(),
   required: List<Char> = [],
   preferred: List<Char> = [],
 }
@@ -76,6 +77,18 @@ fn LayoutFile.read_compose(edit self, words: [Str]) {
   @compose_lines[sequence] = character
 }
 
+fn LayoutFile.read_pin(edit self, words: [Str]) {
+  [first, "->", last] =
+    words else fail mistake("expected a pin of one stroke, such as: altgr+e -> ę")
+  stroke = notation.parse_stroke(first)
+  character = parse_result(last)
+  if @pins.get(stroke) is some(earlier) and earlier != character {
+    fail mistake("pin {notation.stroke_text(stroke)} already has another result in this file")
+  }
+
+  @pins[stroke] = character
+}
+
 // Each word is a character, or a range such as a..z.
 fn parse_characters(words: [Str]) -> List<Char> {
   var characters = List<Char>()
@@ -108,6 +121,7 @@ pub fn parse(text: Str) -> LayoutFile {
       "key" => file.read_key(words, layers)
       "chain" => file.read_chain(words)
       "compose" => file.read_compose(words)
+      "pin" => file.read_pin(words)
       "require" => file.required.append(parse_characters(words))
       "prefer" => file.preferred.append(parse_characters(words))
       else => fail mistake("a line can't begin with '{keyword}'")

@@ -67,6 +67,23 @@ test "mistakes in a compose line" {
     == "f:2: compose s s already has another result in this file"
 }
 
+test "a pin's modifiers may be in any order, and it may be repeated" {
+  file = parse("pin shift+altgr+e -> Ę\npin altgr+shift+e -> U+118\npin e -> +\npin fn+e -> none")
+  expect file.pins.keys().map(notation.stroke_text) == ["altgr+shift+e", "e", "fn+e"]
+  expect file.pins.values() == ['Ę', '+', none] and file.keys.is_empty()
+}
+
+test "mistakes in a pin" {
+  expect complaint(
+    "pin {each("", "-> ä", "a ä", "a ->", "altgr+a a -> ä", "a a -> none", "a -> ä ö")}"
+  ) == "f:1: expected a pin of one stroke, such as: altgr+e -> ę"
+  word = each("dead:acute", "ae", "--")
+  expect complaint("pin a -> {word}")
+    == "f:1: '{word}' isn't one character, or a code such as U+00E9"
+  expect complaint("pin altgr+shift+a -> €\npin shift+altgr+a -> {each("ä", "none")}")
+    == "f:2: pin altgr+shift+a already has another result in this file"
+}
+
 test "a layout is written in the target's order" {
   text = "layers altgr plain\nkey 3 U+301 #\nkey a -- dead:x\nchain dead:x # -> space"
   expect format(layout_of(text).keymap, target_of("a b 3", 2)).trim_end() == """

@@ -53,6 +53,13 @@ pub fn parse_layers(words: [Str]) -> List<Layer> {
   layers
 }
 
+pub fn parse_stroke(word: Str) -> Stroke {
+  match word.cut_last('+') {
+    (layer, some(key)) => Stroke { layer: parse_layer(layer), key: parse_name(key, "key") }
+    (_, none) => Stroke { layer: keymap.plain, key: parse_name(word, "key") }
+  }
+}
+
 fn code_point(word: Str) -> Char? {
   digits = try word.strip_prefix("U+")
   Char.of(try u32.of(try digits.parse_digits(16)))

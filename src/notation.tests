@@ -27,6 +27,13 @@ test "words that aren't layers" {
   expect parse_layer(each("Shift", "shift+", "shift+shift", "plain+shift")) fails Mistake { .. }
 }
 
+expect parse_stroke("plain+e") == parse_stroke("e")
+
+test "words that aren't strokes" {
+  word = each("+", "+e", "altgr+", "altgr++e", "E", "altgr+ę", "shift+shift+e", "dead:acute", "a|b")
+  expect parse_stroke(word) fails Mistake { .. }
+}
+
 test "comments and blank lines are skipped, but count toward a mistake's line" {
   expect each_statement("\u{feff}# note\r\n\r\n key\t3 #\r\n", (keyword, words) => {
     fail mistake("{keyword}/{words.join("/")}")
