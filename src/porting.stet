@@ -8,6 +8,7 @@ import ./inheritance { Layout }
 import ./keymap { Chain, Keymap, Stroke, Symbol }
 import ./notation { character_text }
 import ./packing
+import ./pinning
 import ./relocation
 import ./target { Target }
 
@@ -113,6 +114,7 @@ fn arrange(layout: Layout, target: Target, first_chains: Map<Char, Chain> = Map(
   claim is_arranged(result, layout.keymap, target)
 
   var draft = Draft(layout.keymap, target)
+  pinning.place_all(edit draft, layout.pins)
   relocation.bring_back_all(edit draft, first_chains)
   relocation.relocate(edit draft, layout.required + layout.preferred)
   draft.reduced
@@ -143,7 +145,9 @@ fn best_arrangement(layout: Layout, target: Target) -> Arrangement {
   unplaced = untypable(layout.required, first)
   if unplaced.is_empty() { return Arrangement { keymap: first } }
 
-  found = packing.find_chains(Draft(layout.keymap, target), layout.required) catch _ {
+  var draft = Draft(layout.keymap, target)
+  pinning.place_all(edit draft, layout.pins)
+  found = packing.find_chains(draft, layout.required) catch _ {
     return Arrangement { keymap: first, shortage: :gave_up(unplaced) }
   }
 
