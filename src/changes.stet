@@ -1,8 +1,9 @@
-// The list of changed sequences and lost characters. It comes from comparing the two keymaps, and
-// so doesn't depend on what relocation meant to do.
+// The list of changed sequences, lost characters and skipped pins. It comes from comparing the two
+// keymaps, and so doesn't depend on what relocation meant to do.
 import unicode
 import ./keymap { Chain, Keymap, Stroke, Symbol }
-import ./notation { character_text, choices_text, sequence_text, symbol_text }
+import ./notation { character_text, choices_text, sequence_text, stroke_text, symbol_text }
+import ./pinning { Pins }
 import ./ways { is_way }
 
 // One old sequence, or all the ways to type a chain that has too many to list.
@@ -246,10 +247,17 @@ fn Change.row(self) -> List<Text> {
 
 pub data Report { summary: Text, details: Text }
 
-pub fn report(source: Keymap, reduced: Keymap, compose: Stroke? = none) -> Report {
+pub fn report(
+  source: Keymap,
+  reduced: Keymap,
+  compose: Stroke? = none,
+  pins: Pins = Map(),
+) -> Report {
   changed_rows = changed(source, reduced).map(change => change.row())
   lost_rows: List<List<Text>> = lost(source, reduced)
     .map((character, before) => ["lost", character_text(character), sequence_text(before)])
+  skipped_rows: List<List<Text>> = pinning.skipped(pins, reduced)
+    .map(stroke => ["skipped", character_text(pins[stroke]), stroke_text(stroke)])
 
   sequences = changed_rows.size.with_noun("sequence", "sequences")
   characters = lost_rows.size.with_noun("character", "characters")
@@ -258,5 +266,10 @@ pub fn report(source: Keymap, reduced: Keymap, compose: Stroke? = none) -> Repor
     summary.add(", {only_by_compose(reduced, stroke).size.with_commas()} only by compose")
   }
 
-  Report { summary, details: unicode.format_table((changed_rows + lost_rows).sorted(), []) }
+  if not skipped_rows.is_empty() {
+    summary.add(", {skipped_rows.size.with_noun("pin", "pins")} skipped")
+  }
+
+  rows = (changed_rows + lost_rows).sorted() + skipped_rows
+  Report { summary, details: unicode.format_table(rows, []) }
 }

@@ -81,7 +81,7 @@ fn port_all(files: Map<Text, LayoutFile>, target: Target) -> Results {
       continue
     }
 
-    report = changes.report(layout.keymap, reduced, target.compose_stroke())
+    report = changes.report(layout.keymap, reduced, target.compose_stroke(), layout.pins)
     results.layouts[file_name] = layout_file.format(reduced, target)
     results.changes.add("\n{title}: {report.summary}\n{report.details}")
     results.summaries.push("{title}: {report.summary}")

@@ -115,9 +115,9 @@ test "a chain that can be typed in millions of ways gets one line" with scenario
 const many_layers = "layers plain shift altgr altgr+shift fn fn+shift fn+altgr"
 const polish = "{many_layers}\nkey a a A ą Ą\nkey e e E ę Ę\nkey l l L ł Ł\nrequire ą Ą ę Ę ł Ł"
 
-// Ports layouts, each a name and its text, to a target with these lines and only plain and shift.
-fn port_to(target_lines: Str, layouts: [(Text, Text)]) -> CommandResult {
-  write_file("target", "layers plain shift\n{target_lines}")
+// Ports layouts, each a name and its text, to a target with these lines, plain and shift.
+fn port_to(target_lines: Str, layouts: [(Text, Text)], more_layers: Str = "") -> CommandResult {
+  write_file("target", "layers plain shift {more_layers}\n{target_lines}")
   for (name, text) in layouts { write_file("in/{name}.layout", text) }
   run_command("target in out")
 }
@@ -236,6 +236,92 @@ test "a compose key that's in a row stops the run" with scenarios {
   scenarios.run(main, autostart: false, () => {
     expect port_to("compose menu\nstrokes 2\nrow a menu", [("us", "key a a A")])
       == mistake("target: the compose key menu is also in a row")
+  })
+}
+
+const euro = "layers plain shift fn meta hyper\nkey a a A ä € €\nprefer ä"
+
+test "a pin, its own or inherited, goes first and gets no line unless it's skipped" with scenarios {
+  scenarios.run(main, autostart: false, () => {
+    layouts: List<(Text, Text)> = [
+      ("base", "partial\n{euro}\npin altgr+a -> €"),
+      ("v", "{euro}\npin altgr+a -> €"),
+      ("w", euro),
+      ("x", "inherit base"),
+      ("y", "inherit base\npin altgr+a -> none"),
+      ("z", "inherit base\npin altgr+a -> ß"),
+    ]
+    pinned = "2 sequences changed, 1 character lost"
+    usual = "1 sequence changed, 1 character lost"
+    expect port_to("strokes 1\nrow a", layouts, "altgr") == CommandResult {
+      stdout: "v: {pinned}\nw: {usual}\nx: {pinned}\ny: {usual}\nz: {usual}, 1 pin skipped\n",
+    }
+
+    expect read_file("out/x.layout")
+      == "{marker}layers  plain  shift  altgr\nkey a   a      A      €\n"
+    expect read_file("out/changes.txt")?.count("\nskipped") == 1
+  })
+}
+
+test "skipped pins are listed last, by code point and then by stroke as text" with scenarios {
+  scenarios.run(main, autostart: false, () => {
+    pins = "pin fn+a -> ä\npin altgr+a -> €\npin altgr+space -> ä\npin altgr+b -> ä"
+    layouts: List<(Text, Text)> = [
+      ("x", "layers plain shift fn\nkey a a A ä\nkey space space\n{pins}"),
+      ("y", "{euro}\npin z -> b\npin shift+fn+a -> b\npin a -> U+301\npin c -> space"),
+    ]
+    x = "x: 1 sequence changed, 0 characters lost, 4 pins skipped\n"
+    y = "y: 1 sequence changed, 1 character lost, 4 pins skipped\n"
+    expect port_to("strokes 1\nrow a b\nrow space", layouts, "altgr")
+      == CommandResult { stdout: x + y }
+    x_rows = """
+      changed  ä  fn+a         -> altgr+a
+      skipped  ä  altgr+b
+      skipped  ä  altgr+space
+      skipped  ä  fn+a
+      skipped  €  altgr+a
+      """
+    y_rows = """
+      changed  ä       fn+a        -> altgr+a
+      lost     €       meta+a
+      skipped  space   c
+      skipped  b       fn+shift+a
+      skipped  b       z
+      skipped  U+0301  a
+      """
+    expect read_file("out/changes.txt") == "{marker}\n{x}{x_rows}\n\n{y}{y_rows}\n"
+  })
+}
+
+test "a pin may repeat a character, or say what a stroke of the target's types" with scenarios {
+  scenarios.run(main, autostart: false, () => {
+    pins = "pin shift+2 -> @\npin altgr+2 -> @\npin shift+altgr+2 -> U+0040"
+    layouts: List<(Text, Text)> = [
+      ("x", "layers plain shift fn\nkey 2 2 @ ²\n{pins}"),
+      ("y", "inherit x\nkey space space\npin space -> space\npin fn+2 -> ²"),
+    ]
+    summary = "0 sequences changed, 1 character lost"
+    expect port_to("strokes 1\nrow 2 space", layouts, "altgr altgr+shift")
+      == CommandResult { stdout: "x: {summary}\ny: {summary}, 1 pin skipped\n" }
+  })
+}
+
+test "a pinned character can follow the compose key, which can't be pinned" with scenarios {
+  scenarios.run(main, autostart: false, () => {
+    text = "layers plain shift fn meta hyper fn+shift meta+shift hyper+shift\n"
+      + "key a a A à á â ä € €\npin altgr+a -> €\npin menu -> ä"
+    expect port_to("strokes 2\nrow a\ncompose menu", [("x", text)], "altgr") == CommandResult {
+      stdout: "x: 5 sequences changed, 1 character lost, 3 only by compose, 1 pin skipped\n",
+    }
+  })
+}
+
+test "a mistake in a pin stops the run, and names its line" with scenarios {
+  pin = each("shift+altgr+a -> ä", "altgr+a a -> ä", "fn+a -> dead:acute")
+  scenarios.run(main, autostart: false, () => {
+    ported =
+      port_to("strokes 1\nrow a", [("x", "{euro}\npin altgr+shift+a -> €\npin {pin}")], "altgr")
+    expect ported.exit_code == 2 and ported.stdout == "" and ported.stderr.contains("x.layout:5")
   })
 }
 

@@ -1,6 +1,6 @@
 // Puts characters on the strokes that a layout's pins choose for them.
 import ./draft { Draft }
-import ./keymap { Stroke }
+import ./keymap { Keymap, Stroke }
 import ./notation { stroke_text }
 
 pub type Pins = Map<Stroke, Char>
@@ -21,4 +21,9 @@ pub fn open_strokes(draft: Draft, pins: Pins) -> List<Stroke> {
 
 pub fn place_all(edit draft: Draft, pins: Pins) {
   for stroke in open_strokes(draft, pins) { draft.add_key(stroke, :character(pins[stroke])) }
+}
+
+// Lists, in order, the strokes that don't type what's pinned to them.
+pub fn skipped(pins: Pins, reduced: Keymap) -> List<Stroke> {
+  strokes_in_order(pins.filter((stroke, character) => reduced.typed([stroke]) != character))
 }
