@@ -1,7 +1,7 @@
 import random
 import ./helpers { layout_of, press, target_of }
 import ./inheritance { Layout }
-import ./keymap { Keymap }
+import ./keymap { Keymap, Stroke }
 import ./porting { reduce }
 import ./target { Target }
 
@@ -83,7 +83,7 @@ fn subsets<T: Copy + Owned>(items: [T], max_size: Int) -> List<List<T>> {
 }
 
 // Tries every way to fill the free strokes, and every choice of pairs to keep for long chains.
-fn has_arrangement(source: Keymap, target: Target, required: [Char]) -> Bool {
+fn has_arrangement(source: Keymap, target: Target, required: [Char], pinned: [Char] = []) -> Bool {
   kept = source.keys.filter((stroke, _) => target.layers.has(stroke.layer)).values()
   on_keys = source.keys.values()
   chains = source.chains.filter(
@@ -96,9 +96,9 @@ fn has_arrangement(source: Keymap, target: Target, required: [Char]) -> Bool {
   )
 
   candidates = Set.of(on_keys + required.map(each => Symbol.character(each)))
-  free_strokes = target.keys.size * target.layers.size - kept.size
+  free_strokes = target.keys.size * target.layers.size - kept.size - pinned.size
   for added in subsets(candidates.difference(Set.of(kept)).keys(), free_strokes) {
-    symbols = Set.of(kept + added)
+    symbols = Set.of(kept + added + pinned.map(each => Symbol.character(each)))
     free_pairs = symbols.count(symbol => symbol is :dead(_)) * symbols.size - taken.size
     usable = chains.filter((chain, _) => chain.all(each => symbols.has(each)))
     starts = usable.keys().filter(chain => chain.size > 2).map(chain => (chain[0], chain[1]))
@@ -127,5 +127,37 @@ test "with long chains too, a layout is refused only if no arrangement would do"
     }
 
     expect has_arrangement(layout.keymap, target, layout.required)
+  }
+}
+
+test "a pin gives way only if no arrangement would do with it and those kept before it" (
+  seed: u32,
+) {
+  (drawn, wide) = generate(seed)
+  var rng = random.new(seed), layout = copy drawn
+  target = Target { ..wide, max_strokes: 2 + rng.below(3) }
+  source = drawn.keymap
+  var open = List<(Char, Text)>()
+  for text in ["b", "shift+a", "shift+b"] {
+    stroke = press(text)[0]
+    if source.keys.has(stroke) or rng.below(4) == 0 { continue }
+    layout.pins[stroke] = drawn.required[rng.below(drawn.required.size)]
+    open.push((layout.pins[stroke], text))
+  }
+
+  for size in 1..=drawn.required.size {
+    layout.required = drawn.required[..size]
+    layout.preferred = drawn.required[size..]
+    reduced = reduce(layout, target) catch :no_room(_) {
+      expect not has_arrangement(source, target, layout.required)
+      return
+    }
+
+    var kept = List<Char>()
+    for (character, text) in open.sorted() {
+      has_room = has_arrangement(source, target, layout.required, kept + [character])
+      expect (reduced.typed(press(text)) == character) == has_room
+      if has_room { kept.push(character) }
+    }
   }
 }

@@ -58,3 +58,53 @@ test "a pin can have a dead key's stroke if the target has no dead keys" {
 test "a pin doesn't let a letter move" {
   expect ported("key a a\nkey iso z\npin shift+a -> z", target_of("a", 1)) fails :would_move('z', _)
 }
+
+test "pins give way to a required character, but no more of them than it needs" {
+  text = "key a a A ä €\nkey b b B\npin altgr+a -> €\npin altgr+b -> €"
+  expect ported("{text}\nrequire ä", target_of("a b", 1)) == ["key a a A €", "key b b B ä"]
+  expect ported("{text}\nrequire ä €", target_of("a b", 1)) == ["key a a A €", "key b b B ä"]
+  expect ported("key a a A ä €\npin altgr+a -> €\nrequire ä", target_of("a", 1)) == ["key a a A ä"]
+}
+
+test "the pin with the higher code point gives way, whatever the order of the lines" {
+  pins = each("pin altgr+a -> €\npin altgr+b -> @", "pin altgr+b -> @\npin altgr+a -> €")
+  expect ported("key a a A ä € @\nkey b b B\nrequire ä\n{pins}", target_of("a b", 1))
+    == ["key a a A ä", "key b b B @"]
+}
+
+test "a pin stays if a pair can hold the required character" {
+  expect ported("key a a dead:x ä €\nrequire ä\npin altgr+a -> €", target_of("a", 2))
+    == ["key a a dead:x €", "chain dead:x a -> ä"]
+}
+
+test "even a required character's pin gives way to a dead key that the others need" {
+  text = "key a a A ä å dead:x\nrequire ä å"
+  expect ported("{text}\npin altgr+a -> ä", target_of("a", 2)) == ported(text, target_of("a", 2))
+}
+
+test "a layout with no room is refused as it would be without its pins" {
+  text = "key a a A ä €\nrequire ä €\npin altgr+a -> €"
+  expect ported(text, target_of("a", 1)) fails :no_room(['€'])
+}
+
+test "a compose key makes room for a pin only if the layout would be refused without it" {
+  text = "key a a A ä å æ à €\nrequire ä"
+  target = Target { ..target_of("a", 2), compose_key: "menu" }
+  expect ported("{text}\npin altgr+a -> €", target)[0] == "key a a A ä"
+  expect ported("{text} å æ\npin altgr+a -> €", target)[0] == "key a a A €"
+  expect ported("{text} å æ\npin altgr+a -> a", target)[0] == "key a a A ä"
+  expect ported("{text} å æ à\npin altgr+a -> €", target)[0] == "key a a A ä"
+  expect ported("{text} å æ à €\npin altgr+a -> €", target) fails :compose_full(['€'])
+}
+
+test "a pin too many is skipped, even if the layout would be refused without the others" {
+  required = "àáâãäåæçèéêëìíîïðñòó".char_list()
+  keys = required.map(character => "key k{Int(character)} -- -- {character}\nrequire {character}\n")
+  text = "{keys.join("")}key a a A dead:x dead:y dead:z\n"
+  target = Target { ..target_of("a", 3, "l3 l4 l5"), compose_key: "menu" }
+  expect ported(text, target) fails :compose_full(_)
+
+  // Characters open more compose sequences than dead keys would open pairs.
+  helped = "{text}pin l3+a -> à\npin l4+a -> á\n"
+  expect ported("{helped}pin l5+a -> á", target) == ported(helped, target)
+}

@@ -8,7 +8,7 @@ import ./inheritance { Layout }
 import ./keymap { Chain, Keymap, Stroke, Symbol }
 import ./notation { character_text }
 import ./packing
-import ./pinning
+import ./pinning { Pins }
 import ./relocation
 import ./target { Target }
 
@@ -110,11 +110,16 @@ spec fn is_arranged(reduced: Keymap, source: Keymap, target: Target) -> Bool {
     and (is_full(reduced, source, target) or loses_nothing)
 }
 
-fn arrange(layout: Layout, target: Target, first_chains: Map<Char, Chain> = Map()) -> Keymap {
+fn arrange(
+  layout: Layout,
+  target: Target,
+  pins: Pins,
+  first_chains: Map<Char, Chain> = Map(),
+) -> Keymap {
   claim is_arranged(result, layout.keymap, target)
 
   var draft = Draft(layout.keymap, target)
-  pinning.place_all(edit draft, layout.pins)
+  pinning.place_all(edit draft, pins)
   relocation.bring_back_all(edit draft, first_chains)
   relocation.relocate(edit draft, layout.required + layout.preferred)
   draft.reduced
@@ -124,7 +129,7 @@ fn arrange(layout: Layout, target: Target, first_chains: Map<Char, Chain> = Map(
 data Arrangement { keymap: Keymap, shortage: Refusal? = none }
 
 // Keeps its first attempt, unless that leaves out a required character and the search finds room.
-fn best_arrangement(layout: Layout, target: Target) -> Arrangement {
+fn best_arrangement(layout: Layout, target: Target, pins: Pins) -> Arrangement {
   claim is_arranged(result.keymap, layout.keymap, target)
   claim result.shortage is none or result.shortage is some(:no_room(_) | :gave_up(_))
   claim if result.shortage is none {
@@ -132,7 +137,7 @@ fn best_arrangement(layout: Layout, target: Target) -> Arrangement {
   }
 
   claim if result.shortage is not none or layout.required.is_empty() {
-    identical(result.keymap, arrange(layout, target))
+    identical(result.keymap, arrange(layout, target, pins))
   }
 
   claim if result.shortage is some(:no_room(named) | :gave_up(named)) {
@@ -141,20 +146,59 @@ fn best_arrangement(layout: Layout, target: Target) -> Arrangement {
     }
   }
 
-  first = arrange(layout, target)
+  first = arrange(layout, target, pins)
   unplaced = untypable(layout.required, first)
   if unplaced.is_empty() { return Arrangement { keymap: first } }
 
   var draft = Draft(layout.keymap, target)
-  pinning.place_all(edit draft, layout.pins)
+  pinning.place_all(edit draft, pins)
   found = packing.find_chains(draft, layout.required) catch _ {
     return Arrangement { keymap: first, shortage: :gave_up(unplaced) }
   }
 
   chains = found else return Arrangement { keymap: first, shortage: :no_room(unplaced) }
-  packed = arrange(layout, target, chains)
+  packed = arrange(layout, target, pins, chains)
   if not untypable(layout.required, packed).is_empty() { panic("the search counted the places") }
   Arrangement { keymap: packed }
+}
+
+// Says whether the required characters can all be typed, if these pins go first.
+fn has_room(layout: Layout, target: Target, pins: Pins) -> Bool {
+  arranged = best_arrangement(layout, target.without_compose(), pins)
+  arranged.shortage is none
+    or untypable(layout.required, compose.add_key(arranged.keymap, layout, target)).is_empty()
+}
+
+// Keeps the pin on each of `strokes` in turn, unless the required characters would then have no
+// room. Each try arranges the whole layout, so it takes many pins at once where it can.
+fn keep_pins(layout: Layout, target: Target, strokes: [Stroke], edit kept: Pins) {
+  var tried = copy kept
+  for stroke in strokes { tried[stroke] = layout.pins[stroke] }
+  if has_room(layout, target, tried) {
+    kept = tried
+  } else if strokes.size > 1 {
+    keep_pins(layout, target, strokes[..strokes.size / 2], edit kept)
+    keep_pins(layout, target, strokes[strokes.size / 2..], edit kept)
+  }
+}
+
+// Leaves out the pins that have to give way to required characters.
+fn chosen_pins(layout: Layout, target: Target) -> Pins {
+  if layout.pins.is_empty() or layout.required.is_empty() { return layout.pins }
+  bare_target = target.without_compose()
+  if has_room(layout, bare_target, layout.pins) { return layout.pins }
+
+  // A compose key makes room for pins only if the layout would be refused without it, since it
+  // mustn't change what any other sequence types.
+  strokes = pinning.open_strokes(Draft(layout.keymap, bare_target), layout.pins)
+  var kept: Pins = Map()
+  if has_room(layout, bare_target, kept) {
+    keep_pins(layout, bare_target, strokes, edit kept)
+  } else if target.compose_key is not none {
+    keep_pins(layout, target, strokes, edit kept)
+  }
+
+  kept
 }
 
 pub fn reduce(layout: Layout, target: Target) -> Keymap {
@@ -164,7 +208,8 @@ pub fn reduce(layout: Layout, target: Target) -> Keymap {
 
   // It's arranged as if there were no compose key, which then only adds.
   claim if succeeds {
-    compose.only_adds(result, best_arrangement(layout, target.without_compose()).keymap, target)
+    arranged = best_arrangement(layout, target.without_compose(), chosen_pins(layout, target))
+    compose.only_adds(result, arranged.keymap, target)
   }
 
   // Someone can type on it.
@@ -255,7 +300,7 @@ pub fn reduce(layout: Layout, target: Target) -> Keymap {
   // Those characters were left out of an attempt that used every place. That no other arrangement
   // would have held them is only tested.
   claim if fails Refusal(:no_room(named) | :gave_up(named)) {
-    first = arrange(layout, target.without_compose())
+    first = arrange(layout, target.without_compose(), Map())
     target.compose_key is none
       and is_full(first, layout.keymap, target)
       and every character in named { not first.can_type(character) }
@@ -263,7 +308,7 @@ pub fn reduce(layout: Layout, target: Target) -> Keymap {
 
   // With a compose key, they're just those that were still left out once it had no sequence spare.
   claim if fails Refusal(:compose_full(named)) {
-    composed = compose.add_key(arrange(layout, target.without_compose()), layout, target)
+    composed = compose.add_key(arrange(layout, target.without_compose(), Map()), layout, target)
     target.compose_key is not none
       and compose.has_none_spare(composed, target)
       and every character: Char {
@@ -277,7 +322,7 @@ pub fn reduce(layout: Layout, target: Target) -> Keymap {
     layout.required.is_empty()
       and (every stroke, _ in layout.keymap.keys { not is_stranded(layout.keymap, target, stroke) })
       and every character: Char {
-        not arrange(layout, target.without_compose()).can_type(character)
+        not arrange(layout, target.without_compose(), layout.pins).can_type(character)
       }
   }
 
@@ -288,7 +333,7 @@ pub fn reduce(layout: Layout, target: Target) -> Keymap {
   absent = untypable(layout.required, layout.keymap)
   if not absent.is_empty() { fail Refusal.not_in_source(absent) }
 
-  arranged = best_arrangement(layout, target.without_compose())
+  arranged = best_arrangement(layout, target.without_compose(), chosen_pins(layout, target))
   spec without = arranged.keymap
   prove every stroke, _ in without.keys { not target.is_compose(stroke) }
   prove is_arranged(without, layout.keymap, target)
