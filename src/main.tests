@@ -6,7 +6,7 @@ import ./helpers { layout_of, press, press_each, target_of }
 import ./inheritance { Layout }
 import ./keymap { Keymap, Stroke }
 import ./notation
-import ./samples { all_sequences, generate, generate_with_compose }
+import ./samples { all_sequences, generate, generate_with_compose, generate_with_pins }
 
 const marker = "# Written by fewer-layers. Its next run replaces or removes this file.\n"
 const german = "inherit base\nlayers fn meta\nkey a ä ☃\nrequire ä"
@@ -420,10 +420,19 @@ test "whatever fails, a folder with a list of changes is complete" with scenario
 }
 
 // Reads one layout's changes as its user would, and tries them on the layout that was written.
-fn check_changes(text: Str, source: Keymap, written: Keymap, compose: Stroke?) {
+fn check_changes(text: Str, layout: Layout, written: Keymap, compose: Stroke?) {
+  source = layout.keymap
   before = all_sequences(source)
   after = all_sequences(written)
-  lines = text.lines()
+  skipped = layout.pins
+    .filter((stroke, pinned) => after.get([stroke]) != pinned)
+    .map((stroke, pinned) => (pinned, notation.stroke_text(stroke)))
+    .sorted()
+    .map(((pinned, stroke)) => "skipped {notation.character_text(pinned)} {stroke}")
+  var lines = text.lines()
+  last_lines = lines.split_off(lines.size - skipped.size)
+  expect last_lines.map(line => line.words().list().join(" ")) == skipped
+
   var listed = Set<List<Stroke>>(), lost = List<Char>()
   for line in lines[3..] {
     (head, tail) = line.cut_text(" -> ")
@@ -465,6 +474,7 @@ fn check_changes(text: Str, source: Keymap, written: Keymap, compose: Stroke?) {
     counts.push(Set.of(after.values()).difference(ordinary).size)
   }
 
+  if not skipped.is_empty() { counts.push(skipped.size) }
   expect lines[2].words().filter_map(word => word.to_int()) == counts
 }
 
@@ -481,6 +491,10 @@ fn check_run(layout: Layout, drawn: Target) {
     child.add("\ncompose {sequence.map(notation.character_text).join(" ")} -> {made}")
   }
 
+  for stroke, pinned in layout.pins {
+    child.add("\npin {notation.stroke_text(stroke)} -> {pinned}")
+  }
+
   scenarios.run(main, autostart: false, () => {
     write_file("target", target_text)
     write_file("in/base.layout", base)
@@ -488,7 +502,7 @@ fn check_run(layout: Layout, drawn: Target) {
     expect run_command("target in out").exit_code == 0
     written = layout_of(read_file("out/drawn.layout") else panic("no layout was written"))
     text = read_file("out/changes.txt") else panic("no changes were written")
-    check_changes(text, layout.keymap, written.keymap, drawn.compose_stroke())
+    check_changes(text, layout, written.keymap, drawn.compose_stroke())
   })
 }
 
@@ -499,5 +513,10 @@ test "what changes.txt says to type works on the layout file beside it" (seed: u
 
 test "what changes.txt says is true with a compose key too" (seed: u32) with scenarios {
   (layout, drawn) = generate_with_compose(seed)
+  check_run(layout, drawn)
+}
+
+test "each pin either works on the layout file or is listed as skipped" (seed: u32) with scenarios {
+  (layout, drawn) = generate_with_pins(seed)
   check_run(layout, drawn)
 }

@@ -1,6 +1,8 @@
 import ./helpers { layout_of, press, target_of }
+import ./inheritance { Layout }
 import ./layout_file
 import ./porting { reduce }
+import ./samples { all_sequences, generate_with_pins }
 import ./target { Target }
 
 const layers = "layers plain shift fn meta hyper fn+shift meta+shift"
@@ -107,4 +109,41 @@ test "a pin too many is skipped, even if the layout would be refused without the
   // Characters open more compose sequences than dead keys would open pairs.
   helped = "{text}pin l3+a -> à\npin l4+a -> á\n"
   expect ported("{helped}pin l5+a -> á", target) == ported(helped, target)
+}
+
+// The tests below port small, crowded layouts, and then try every sequence of up to three strokes.
+
+test "pins refuse no layout, and displace nothing that fits or is required" (seed: u32) {
+  (layout, target) = generate_with_pins(seed)
+  reduced = reduce(layout, target) catch refusal {
+    _ = reduce(Layout { ..layout, pins: Map() }, target) catch same {
+      expect same == refusal
+      return
+    }
+
+    panic("it's written without its pins")
+  }
+
+  before = all_sequences(layout.keymap)
+  after = all_sequences(reduced)
+  expect layout.required.all(character => after.values().has(character))
+  expect Set.of(before.values()).has_all(Set.of(after.values()))
+  for strokes, made in before {
+    fits = strokes.size <= target.max_strokes and strokes.all(stroke => target.has_stroke(stroke))
+    expect not fits or after.get(strokes) == made
+  }
+}
+
+test "a layout is ported as if it didn't have its skipped pins" (seed: u32) {
+  (layout, target) = generate_with_pins(seed)
+  after = all_sequences(reduce(layout, target)) catch _ { return }
+  honored = layout.pins.filter((stroke, character) => after.get([stroke]) == character)
+  expect all_sequences(reduce(Layout { ..layout, pins: honored }, target)) == after
+}
+
+test "with pins too, a compose key only adds" (seed: u32) {
+  (layout, target) = generate_with_pins(seed)
+  without = all_sequences(reduce(layout, target.without_compose())) catch _ { return }
+  after = all_sequences(reduce(layout, target))
+  expect after.filter((strokes, _) => strokes[0] != target.compose_stroke()) == without
 }

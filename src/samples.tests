@@ -67,6 +67,21 @@ pub fn generate_with_compose(seed: u32) -> (Layout, Target) {
   (layout, Target { ..target, max_strokes: 2 + rng.below(2), compose_key })
 }
 
+// Adds pins, most of which are on the target's strokes. Half of the targets have a compose key.
+pub fn generate_with_pins(seed: u32) -> (Layout, Target) {
+  (drawn, target) = if seed % 2 == 0 { generate(seed) } else { generate_with_compose(seed) }
+  var rng = random.new(seed +% 2), layout = drawn
+  characters = layout.keymap.sequences().keys() + ['☃']
+  layers = target.layers + [["fn"]]
+  for _ in 0..rng.below(16) {
+    key = pick(edit rng, ["a", "b", "a", "b", "c", "menu"])
+    stroke = Stroke { layer: layers[rng.below(layers.size)], key }
+    layout.pins[stroke] = characters[rng.below(characters.size)]
+  }
+
+  (layout, target)
+}
+
 // Feeds strokes to a keymap one at a time, as an input system would, and returns what appears.
 fn play(keymap: Keymap, strokes: [Stroke]) -> List<Char> {
   var pending = List<Symbol>(), appeared = List<Char>()
