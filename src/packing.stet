@@ -56,12 +56,18 @@ fn Search.new(draft: Draft, required: [Char], steps_left: Int) -> Search {
 
   symbols = draft.reduced.symbols()
   dead_keys = count_dead_keys(symbols)
+  usable_dead_keys = if draft.target.has_dead_keys() {
+    count_dead_keys(draft.source.symbols())
+  } else {
+    0
+  }
+
   free_strokes = draft.free_strokes().size
   Search {
     routes,
     needy,
     free_strokes,
-    missing_dead_keys: count_dead_keys(draft.source.symbols()) - dead_keys,
+    missing_dead_keys: usable_dead_keys - dead_keys,
     pairs_per_dead_key: symbols.size + free_strokes,
     free_pairs: places.count_free(draft) - free_strokes + dead_keys * free_strokes,
     steps_left,
@@ -142,4 +148,10 @@ pub fn find_chains(draft: Draft, required: [Char], steps: Int = max_steps) -> Ma
   var search = Search(draft, required, steps)
   if search.routes.is_empty() { return none }
   search.complete()
+}
+
+// Says whether there are places for all the required characters, without choosing them.
+pub fn counts_enough_places(draft: Draft, required: [Char]) -> Bool {
+  var search = Search(draft, required, max_steps)
+  search.complete() is not none
 }

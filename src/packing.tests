@@ -84,8 +84,9 @@ fn subsets<T: Copy + Owned>(items: [T], max_size: Int) -> List<List<T>> {
 
 // Tries every way to fill the free strokes, and every choice of pairs to keep for long chains.
 fn has_arrangement(source: Keymap, target: Target, required: [Char], pinned: [Char] = []) -> Bool {
-  kept = source.keys.filter((stroke, _) => target.layers.has(stroke.layer)).values()
-  on_keys = source.keys.values()
+  keys = source.keys.filter((_, symbol) => target.max_strokes > 1 or symbol is :character(_))
+  kept = keys.filter((stroke, _) => target.layers.has(stroke.layer)).values()
+  on_keys = keys.values()
   chains = source.chains.filter(
     (chain, _) => chain.size <= target.max_strokes and chain.all(each => on_keys.has(each))
   )
@@ -135,7 +136,7 @@ test "a pin gives way only if no arrangement would do with it and those kept bef
 ) {
   (drawn, wide) = generate(seed)
   var rng = random.new(seed), layout = copy drawn
-  target = Target { ..wide, max_strokes: 2 + rng.below(3) }
+  target = Target { ..wide, max_strokes: 1 + rng.below(4) }
   source = drawn.keymap
   var open = List<(Char, Text)>()
   for text in ["b", "shift+a", "shift+b"] {

@@ -2,6 +2,7 @@
 import ./draft { Draft }
 import ./keymap { Keymap, Stroke }
 import ./notation { stroke_text }
+import ./target { Target }
 
 pub type Pins = Map<Stroke, Char>
 
@@ -19,8 +20,11 @@ pub fn open_strokes(draft: Draft, pins: Pins) -> List<Stroke> {
   strokes_in_order(pins.filter((stroke, character) => free.has(stroke) and typable.has(character)))
 }
 
-pub fn place_all(edit draft: Draft, pins: Pins) {
+// Starts a draft with all that fits, and then the pins that it has free strokes for.
+pub fn pinned_draft(source: Keymap, target: Target, pins: Pins) -> Draft {
+  var draft = Draft(source, target)
   for stroke in open_strokes(draft, pins) { draft.add_key(stroke, :character(pins[stroke])) }
+  draft
 }
 
 // Lists, in order, the strokes that don't type what's pinned to them.

@@ -79,6 +79,11 @@ test "a pin stays if a pair can hold the required character" {
     == ["key a a dead:x €", "chain dead:x a -> ä"]
 }
 
+test "the source's dead keys leave no room for a pin if the target has none" {
+  text = "key a a A ä € dead:x\nkey b b B\nrequire ä €\npin altgr+a -> a"
+  expect ported(text, target_of("a b", 1)) == ["key a a A ä", "key b b B €"]
+}
+
 test "even a required character's pin gives way to a dead key that the others need" {
   text = "key a a A ä å dead:x\nrequire ä å"
   expect ported("{text}\npin altgr+a -> ä", target_of("a", 2)) == ported(text, target_of("a", 2))

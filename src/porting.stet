@@ -8,7 +8,7 @@ import ./inheritance { Layout }
 import ./keymap { Chain, Keymap, Stroke, Symbol }
 import ./notation { character_text }
 import ./packing
-import ./pinning { Pins }
+import ./pinning { Pins, pinned_draft }
 import ./relocation
 import ./target { Target }
 
@@ -118,8 +118,7 @@ fn arrange(
 ) -> Keymap {
   claim is_arranged(result, layout.keymap, target)
 
-  var draft = Draft(layout.keymap, target)
-  pinning.place_all(edit draft, pins)
+  var draft = pinned_draft(layout.keymap, target, pins)
   relocation.bring_back_all(edit draft, first_chains)
   relocation.relocate(edit draft, layout.required + layout.preferred)
   draft.reduced
@@ -150,8 +149,7 @@ fn best_arrangement(layout: Layout, target: Target, pins: Pins) -> Arrangement {
   unplaced = untypable(layout.required, first)
   if unplaced.is_empty() { return Arrangement { keymap: first } }
 
-  var draft = Draft(layout.keymap, target)
-  pinning.place_all(edit draft, pins)
+  draft = pinned_draft(layout.keymap, target, pins)
   found = packing.find_chains(draft, layout.required) catch _ {
     return Arrangement { keymap: first, shortage: :gave_up(unplaced) }
   }
@@ -169,12 +167,20 @@ fn has_room(layout: Layout, target: Target, pins: Pins) -> Bool {
     or untypable(layout.required, compose.add_key(arranged.keymap, layout, target)).is_empty()
 }
 
+// The same, but quicker where it can count the places and not arrange the layout.
+fn would_have_room(layout: Layout, target: Target, pins: Pins) -> Bool {
+  if target.compose_key is not none { return has_room(layout, target, pins) }
+  packing.counts_enough_places(pinned_draft(layout.keymap, target, pins), layout.required) catch _ {
+    has_room(layout, target, pins)
+  }
+}
+
 // Keeps the pin on each of `strokes` in turn, unless the required characters would then have no
-// room. Each try arranges the whole layout, so it takes many pins at once where it can.
+// room. Each try goes over the whole layout, so it takes many pins at once where it can.
 fn keep_pins(layout: Layout, target: Target, strokes: [Stroke], edit kept: Pins) {
   var tried = copy kept
   for stroke in strokes { tried[stroke] = layout.pins[stroke] }
-  if has_room(layout, target, tried) {
+  if would_have_room(layout, target, tried) {
     kept = tried
   } else if strokes.size > 1 {
     keep_pins(layout, target, strokes[..strokes.size / 2], edit kept)
@@ -194,6 +200,7 @@ fn chosen_pins(layout: Layout, target: Target) -> Pins {
   var kept: Pins = Map()
   if has_room(layout, bare_target, kept) {
     keep_pins(layout, bare_target, strokes, edit kept)
+    if not has_room(layout, bare_target, kept) { panic("the search counted the places") }
   } else if target.compose_key is not none {
     keep_pins(layout, target, strokes, edit kept)
   }

@@ -47,6 +47,14 @@ echo "require U+4E00..U+9C1F" >> wide/huge.layout
 "$PROGRAM" longer wide reduced > summary
 grep -qx "huge: 20,320 sequences changed, 0 characters lost" summary
 
+# Of 50,000 pins, 83 are on free strokes. There are 100 of those, and dead keys need 18.
+awk 'BEGIN {
+  for (n = 0; n < 50000; n++) printf "pin altgr+k%d -> U+%X\n", 17 + n, 19968 + n % 20000
+}' >> wide/huge.layout
+
+"$PROGRAM" longer wide reduced > summary
+grep -qx "huge: 20,320 sequences changed, 0 characters lost, 49,918 pins skipped" summary
+
 # There are 20 free strokes for 40 letters, and each two of those make a character after the one
 # dead key. No 20 of them make all 500, but there are too many choices for the search to tell.
 mkdir hard
