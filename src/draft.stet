@@ -46,6 +46,15 @@ spec fn is_offered(source: Keymap, target: Target, stroke: Stroke) -> Bool {
     and is_ordinary_key(source, stroke.key)
 }
 
+// It's offered, and the source has nothing on it that fits.
+pub spec fn is_vacant(source: Keymap, target: Target, stroke: Stroke) -> Bool {
+  is_offered(source, target, stroke) and match source.keys.get(stroke) {
+    some(:character(_)) => false
+    some(:dead(_)) => target.max_strokes == 1
+    none => true
+  }
+}
+
 pub spec fn has_no_free_stroke(reduced: Keymap, source: Keymap, target: Target) -> Bool {
   every stroke: Stroke {
     not is_offered(source, target, stroke) or reduced.keys.has(stroke)
@@ -140,6 +149,7 @@ fn chain_fits(target: Target, kept: Keymap, chain: [Symbol]) -> Bool {
 
 pub fn Draft.new(source: Keymap, target: Target) -> Draft {
   claim identical(result.source, source) and identical(result.target, target)
+  claim every stroke: Stroke { result.is_free(stroke) == is_vacant(source, target, stroke) }
 
   kept = fitting_keys(source, target)
   proof keymap.keeps_symbols(kept, source)

@@ -8,7 +8,7 @@ import ./inheritance { Layout }
 import ./keymap { Chain, Keymap, Stroke, Symbol }
 import ./notation { character_text }
 import ./packing
-import ./pinning { Pins, pinned_draft }
+import ./pinning { Pins, honors_all_it_can, pinned_draft }
 import ./relocation
 import ./target { Target }
 
@@ -117,6 +117,7 @@ fn arrange(
   first_chains: Map<Char, Chain> = Map(),
 ) -> Keymap {
   claim is_arranged(result, layout.keymap, target)
+  claim honors_all_it_can(result, layout.keymap, target, pins)
 
   var draft = pinned_draft(layout.keymap, target, pins)
   relocation.bring_back_all(edit draft, first_chains)
@@ -130,6 +131,7 @@ data Arrangement { keymap: Keymap, shortage: Refusal? = none }
 // Keeps its first attempt, unless that leaves out a required character and the search finds room.
 fn best_arrangement(layout: Layout, target: Target, pins: Pins) -> Arrangement {
   claim is_arranged(result.keymap, layout.keymap, target)
+  claim honors_all_it_can(result.keymap, layout.keymap, target, pins)
   claim result.shortage is none or result.shortage is some(:no_room(_) | :gave_up(_))
   claim if result.shortage is none {
     every character in layout.required { result.keymap.can_type(character) }
@@ -162,7 +164,15 @@ fn best_arrangement(layout: Layout, target: Target, pins: Pins) -> Arrangement {
 
 // Says whether the required characters can all be typed, if these pins go first.
 fn has_room(layout: Layout, target: Target, pins: Pins) -> Bool {
+  claim result or any character in layout.required {
+    not arrange(layout, target.without_compose(), pins).can_type(character)
+  }
+
   arranged = best_arrangement(layout, target.without_compose(), pins)
+  prove if arranged.shortage is some(:no_room(named) | :gave_up(named)) {
+    layout.required.has(named[0]) and not arranged.keymap.can_type(named[0])
+  }
+
   arranged.shortage is none
     or untypable(layout.required, compose.add_key(arranged.keymap, layout, target)).is_empty()
 }
@@ -178,6 +188,8 @@ fn would_have_room(layout: Layout, target: Target, pins: Pins) -> Bool {
 // Keeps the pin on each of `strokes` in turn, unless the required characters would then have no
 // room. Each try goes over the whole layout, so it takes many pins at once where it can.
 fn keep_pins(layout: Layout, target: Target, strokes: [Stroke], edit kept: Pins) {
+  claim target.compose_key is none or identical(kept, old kept) or has_room(layout, target, kept)
+
   var tried = copy kept
   for stroke in strokes { tried[stroke] = layout.pins[stroke] }
   if would_have_room(layout, target, tried) {
@@ -190,6 +202,11 @@ fn keep_pins(layout: Layout, target: Target, strokes: [Stroke], edit kept: Pins)
 
 // Leaves out the pins that have to give way to required characters.
 fn chosen_pins(layout: Layout, target: Target) -> Pins {
+  claim result.is_empty() or layout.required.is_empty() or has_room(layout, target, result)
+  claim identical(result, layout.pins) or any character in layout.required {
+    not arrange(layout, target.without_compose(), layout.pins).can_type(character)
+  }
+
   if layout.pins.is_empty() or layout.required.is_empty() { return layout.pins }
   bare_target = target.without_compose()
   if has_room(layout, bare_target, layout.pins) { return layout.pins }
@@ -217,6 +234,21 @@ pub fn reduce(layout: Layout, target: Target) -> Keymap {
   claim if succeeds {
     arranged = best_arrangement(layout, target.without_compose(), chosen_pins(layout, target))
     compose.only_adds(result, arranged.keymap, target)
+  }
+
+  // A pin that says what its stroke already types is honored, if the target has that stroke.
+  claim if succeeds {
+    every stroke, character in layout.pins {
+      if target.has_stroke(stroke) and layout.keymap.meaning([stroke]) == character {
+        result.meaning([stroke]) == character
+      }
+    }
+  }
+
+  // No pin gives way, unless an attempt with them all leaves out a required character.
+  claim if succeeds and not honors_all_it_can(result, layout.keymap, target, layout.pins) {
+    first = arrange(layout, target.without_compose(), layout.pins)
+    any character in layout.required { not first.can_type(character) }
   }
 
   // Someone can type on it.
@@ -304,10 +336,17 @@ pub fn reduce(layout: Layout, target: Target) -> Keymap {
     }
   }
 
+  // Every pin had given way, and there was still no room.
+  claim if fails Refusal(:no_room(_) | :gave_up(_) | :compose_full(_)) {
+    pins = chosen_pins(layout, target)
+    pins.is_empty()
+      and best_arrangement(layout, target.without_compose(), pins).shortage is not none
+  }
+
   // Those characters were left out of an attempt that used every place. That no other arrangement
   // would have held them is only tested.
   claim if fails Refusal(:no_room(named) | :gave_up(named)) {
-    first = arrange(layout, target.without_compose(), Map())
+    first = arrange(layout, target.without_compose(), chosen_pins(layout, target))
     target.compose_key is none
       and is_full(first, layout.keymap, target)
       and every character in named { not first.can_type(character) }
@@ -315,7 +354,8 @@ pub fn reduce(layout: Layout, target: Target) -> Keymap {
 
   // With a compose key, they're just those that were still left out once it had no sequence spare.
   claim if fails Refusal(:compose_full(named)) {
-    composed = compose.add_key(arrange(layout, target.without_compose(), Map()), layout, target)
+    first = arrange(layout, target.without_compose(), chosen_pins(layout, target))
+    composed = compose.add_key(first, layout, target)
     target.compose_key is not none
       and compose.has_none_spare(composed, target)
       and every character: Char {
@@ -329,7 +369,8 @@ pub fn reduce(layout: Layout, target: Target) -> Keymap {
     layout.required.is_empty()
       and (every stroke, _ in layout.keymap.keys { not is_stranded(layout.keymap, target, stroke) })
       and every character: Char {
-        not arrange(layout, target.without_compose(), layout.pins).can_type(character)
+        not arrange(layout, target.without_compose(), chosen_pins(layout, target))
+          .can_type(character)
       }
   }
 
@@ -353,6 +394,10 @@ pub fn reduce(layout: Layout, target: Target) -> Keymap {
   }
 
   if arranged.shortage is some(refusal) {
+    prove refusal is :no_room(named) | :gave_up(named)
+      and layout.required.has(named[0])
+      and not without.can_type(named[0])
+    prove is_full(without, layout.keymap, target)
     if target.compose_key is none { fail refusal }
     left_out = untypable(layout.required, reduced)
     prove left_out.is_empty()
@@ -361,6 +406,12 @@ pub fn reduce(layout: Layout, target: Target) -> Keymap {
   }
 
   typable = reduced.sequences()
+  prove layout.required.is_empty() or typable.has(layout.required[0])
+  prove if layout.required.is_empty() { identical(chosen_pins(layout, target), layout.pins) }
+  prove every character: Char {
+    if without.can_type(character) { typable.has(character) }
+  }
+
   if typable.is_empty() { fail Refusal.types_nothing }
   prove reduced.can_type(typable.key_at(0))
   prove every character: Char {
@@ -382,6 +433,14 @@ pub fn compose_key_only_adds(layout: Layout, target: Target) -> ProofOnly<Bool> 
   }
 
   without = reduce(layout, bare_target) catch _ { return proof_only(true) }
+  prove has_room(layout, bare_target, chosen_pins(layout, bare_target))
+  prove identical(chosen_pins(layout, target), chosen_pins(layout, bare_target))
+  spec arranged = best_arrangement(layout, bare_target, chosen_pins(layout, target))
+  prove arranged.shortage is none
+  prove every strokes: List<Stroke> { without.meaning(strokes) == arranged.keymap.meaning(strokes) }
+  prove any character: Char { arranged.keymap.can_type(character) }
+  prove every character in layout.required { layout.keymap.can_type(character) }
+  prove every stroke, _ in layout.keymap.keys { not is_stranded(layout.keymap, target, stroke) }
   reduced = reduce(layout, target)
   proof_only(compose.only_adds(reduced, without, target))
 }
