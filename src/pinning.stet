@@ -49,7 +49,6 @@ pub fn pinned_draft(source: Keymap, target: Target, pins: Pins) -> Draft {
   var draft = Draft(source, target)
   strokes = open_strokes(draft, pins)
   for at, stroke in strokes {
-    invariant identical(draft.source, source) and identical(draft.target, target)
     invariant every later in strokes[at..] { draft.is_free(later) }
     invariant every done in strokes[..at] {
       draft.reduced.keys.get(done) == Symbol.character(pins[done])

@@ -169,10 +169,6 @@ fn has_room(layout: Layout, target: Target, pins: Pins) -> Bool {
   }
 
   arranged = best_arrangement(layout, target.without_compose(), pins)
-  prove if arranged.shortage is some(:no_room(named) | :gave_up(named)) {
-    layout.required.has(named[0]) and not arranged.keymap.can_type(named[0])
-  }
-
   arranged.shortage is none
     or untypable(layout.required, compose.add_key(arranged.keymap, layout, target)).is_empty()
 }
@@ -383,10 +379,8 @@ pub fn reduce(layout: Layout, target: Target) -> Keymap {
 
   arranged = best_arrangement(layout, target.without_compose(), chosen_pins(layout, target))
   spec without = arranged.keymap
-  prove every stroke, _ in without.keys { not target.is_compose(stroke) }
   prove is_arranged(without, layout.keymap, target)
   reduced = compose.add_key(arranged.keymap, layout, target)
-  proof keymap.keeps_characters(without, reduced)
   proof keymap.types_its_characters(without)
   proof keymap.types_its_characters(reduced)
   prove every character: Char {
@@ -407,11 +401,6 @@ pub fn reduce(layout: Layout, target: Target) -> Keymap {
 
   typable = reduced.sequences()
   prove layout.required.is_empty() or typable.has(layout.required[0])
-  prove if layout.required.is_empty() { identical(chosen_pins(layout, target), layout.pins) }
-  prove every character: Char {
-    if without.can_type(character) { typable.has(character) }
-  }
-
   if typable.is_empty() { fail Refusal.types_nothing }
   prove reduced.can_type(typable.key_at(0))
   prove every character: Char {
@@ -428,18 +417,13 @@ pub fn compose_key_only_adds(layout: Layout, target: Target) -> ProofOnly<Bool> 
 
   bare_target = target.without_compose()
   prove identical(bare_target.without_compose(), bare_target)
-  prove every stroke: Stroke {
-    is_stranded(layout.keymap, target, stroke) == is_stranded(layout.keymap, bare_target, stroke)
-  }
 
   without = reduce(layout, bare_target) catch _ { return proof_only(true) }
   prove has_room(layout, bare_target, chosen_pins(layout, bare_target))
   prove identical(chosen_pins(layout, target), chosen_pins(layout, bare_target))
   spec arranged = best_arrangement(layout, bare_target, chosen_pins(layout, target))
   prove arranged.shortage is none
-  prove every strokes: List<Stroke> { without.meaning(strokes) == arranged.keymap.meaning(strokes) }
   prove any character: Char { arranged.keymap.can_type(character) }
-  prove every character in layout.required { layout.keymap.can_type(character) }
   prove every stroke, _ in layout.keymap.keys { not is_stranded(layout.keymap, target, stroke) }
   reduced = reduce(layout, target)
   proof_only(compose.only_adds(reduced, without, target))
