@@ -47,6 +47,7 @@ They all hold for a layout with its pins and its compose key. In 1 and 3, what m
 - A layout that uses none of its compose sequences gets no compose key.
 - A source's own dead key on the compose key is listed as changed or dropped, as on any missing key.
 - A pin is skipped if its stroke has another character or a dead key that fits.
+- A pin also gives way if the search for room gives up with it. Pins are tried in turn, and not in every combination.
 - A pin doesn't make a letter or digit a spare.
 - A pin's plain stroke may be written as `e` or as `plain+e`.
 - changes.txt gives a character's compose sequence if that's now its easiest, even if it has another place, unless its own chain came back.

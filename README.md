@@ -43,6 +43,7 @@ For each symbol in turn, that gives all of its strokes in the source, sorted as 
 | `key e e E dead:acute` | A key's name, and what it does on each layer. `--` leaves a layer as it's inherited, and `none` empties it. |
 | `chain dead:acute e -> é` | A dead key, the symbols that follow it, and the result. `-> none` removes an inherited chain. |
 | `compose s s -> ß` | Choose a sequence for the target's [compose key](#a-compose-key). `-> none` removes an inherited one. |
+| `pin altgr+e -> ę` | [Pin](#pins) a character to a stroke of the reduced layout. `-> none` removes an inherited pin. |
 | `require a..z ä €` | Refuse the layout unless these can be typed. |
 | `prefer « »` | Place these next after the required ones. |
 | `# …` | A comment, which takes a whole line. |
@@ -52,7 +53,7 @@ Write a character as itself, as `U+00E9`, or as `space`. You choose the names of
 ## Where characters go
 Plain and shifted letters and digits never move, so one that's on a key that the target lacks refuses the layout, unless it's a spare. It's a spare if the source has the same character, plain or shifted, on a key that the target has, as with a keypad's digits. A copy on another layer, from a chain or in the other case doesn't count. A spare is dropped, and listed as `changed  1  kp1  -> 1`.
 
-Only a character with no sequence that fits is given a place. The required ones choose first and then the preferred, in the order listed. Next comes ASCII, and then the rest. Each takes the first of these that it can:
+[Pins](#pins) are placed first. After that, only a character with no sequence that fits and no honored pin is given a place. The required ones choose first and then the preferred, in the order listed. Next comes ASCII, and then the rest. Each takes the first of these that it can:
 
 1. Its own chain, with the dead keys moved to free strokes. A character that had a stroke of its own tries step 2 first.
 2. A free stroke: on the key of a character that it resembles (`ø` on O, `€` on E, `Ä` with `ä`), on its old key, or else nearby.
@@ -63,6 +64,27 @@ If none is left, the character is lost, unless a compose key rescues it.
 If that happens to a required character, there may still be room, since chains of three or more symbols can share their first two. So the program searches for long chains of the source's that would make room, brings those back first, and starts again. The layout is refused if there are none, or if there are too many choices to try, and the reason says which.
 
 A layout whose reduced form would type no character is refused too. If no other reason applies, the reason is "it would type nothing". A `partial` file may type nothing.
+
+## Pins
+A line like `pin altgr+e -> ę` chooses a place by hand. The reduced layout has the character on that stroke, even if it can be typed another way, and it needs no other place and no rescue. Pins go ahead of the program's own choices, preferred characters included.
+
+A pin has one stroke, with its modifiers in any order, and one character. Several strokes, a dead key, or two results for one stroke in one file is a mistake. Pins are inherited, overridden and removed like chains, stroke by stroke, but the source doesn't type them. One that says what its stroke already types counts as honored, if the target has that stroke.
+
+One layout serves several targets, so a pin that can't be honored is skipped, and the layout is ported without it. That happens if:
+
+- The target lacks its stroke, or that's on the compose key.
+- The source can't type its character.
+- It would add a stroke on the space bar, or on a key that the source doesn't use.
+- Its stroke has another character, or a dead key that fits.
+- It would leave no room for a required character.
+
+In that last case, pins are taken by code point and then by stroke as text, and each is kept if the program still finds room with those kept before it. A compose key counts as room only if the layout would be refused without it. If no room is found even then, the layout is refused as it would be with no pins.
+
+changes.txt lists a written layout's skipped pins after its other lines, in that same order, and the summary ends with their count if there are any. An honored pin gets no line of its own.
+
+    pl: 1 sequence changed, 0 characters lost, 1 pin skipped
+    changed  ę  fn+e    -> altgr+e
+    skipped  ę  meta+e
 
 ## A compose key
 A target can set one key aside, by a line like `compose menu`. That key can't be in a `row`, and `strokes` has to be 2 or more. What a source has on it is treated as on a missing key.
@@ -106,8 +128,8 @@ That it types at least one character, and every required one, is checked on ever
 - A layout is never refused if its plain and shifted letters and digits can stay or are spares, some character has a sequence that fits, and each required one does.
 - A letter or digit that "may not move" is plain or shifted, is on a stroke that the target lacks, and isn't a spare.
 - The characters that "the source can't type" are exactly the required ones that it can't.
-- Those for which "no place is left", or the search "gave up", are required and have no sequence that fits. An attempt that used up every place left them out, and the target has no compose key.
-- Those for which "the compose key has no room" are exactly the required ones that the first attempt can't type with that key added. Every compose sequence went to a character with no other place.
+- Those for which "no place is left", or the search "gave up", are required and have no sequence that fits. An attempt with no pins used up every place and left them out, and the target has no compose key.
+- Those for which "the compose key has no room" are exactly the required ones that the first attempt, with no pins, can't type with that key added. Every compose sequence went to a character with no other place.
 - If "it would type nothing", no other reason applies, and no character could be typed even after relocation.
 
 That no other arrangement would have held them, when no place is left, is only tested. The tests use small layouts, with `strokes` from 1 to 4. If the search gave up, there may be such an arrangement. That can only happen if `strokes` is 3 or more.
@@ -117,6 +139,13 @@ That no other arrangement would have held them, when no place is left, is only t
 - No character is lost while a compose sequence is unused, or is spent on a character that can be typed another way. Strokes that stand for the same characters count as one sequence.
 
 Which characters are rescued, which lines are honored, which sequence each character takes, and the count in the summary are only tested, against models. So is the order of a refusal's list. The dead key's name is tested by examples.
+
+**Pins.** All of the above holds with them. It's also proved that:
+- Each pin either types its character or is among the skipped, never both.
+- A pin that says what its stroke already types is honored, if the target has that stroke.
+- So is every pin of one of the source's characters to a free stroke, unless the first attempt with them all leaves out a required character.
+
+Which pins give way then is only tested, against a model, or by examples if a compose key makes the room. The order and the count of the skipped are only tested too. A layout with no pins is proved to start from the same keys and chains as before. That it ends the same is only tested.
 
 **The list of changes.** It's proved that:
 - Each old sequence that has its own line gave its character or dead key and no longer does. Each new one gives it, and a dropped dead key is on no key.
@@ -129,7 +158,7 @@ That a chain with more than 100 ways gets no second line is only tested, and so 
 
 **Inheritance.** It's proved that:
 - A layout is made from itself, all its ancestors and no other file.
-- A file's own line decides a stroke, a chain or a compose line. If it has none, it follows the last parent that has one, passing over a line from an ancestor that an earlier parent shares.
+- A file's own line decides a stroke, a chain, a compose line or a pin. If it has none, it follows the last parent that has one, passing over a line from an ancestor that an earlier parent shares.
 - A chain with a symbol that's on no key is left out.
 - A character is required just if one of those files requires it.
 
