@@ -112,7 +112,9 @@ If a required character isn't rescued, the layout is refused because "the compos
 The reduced layout has `dead:compose` on the key, and a `chain` line for each sequence. If the source has that dead key on a stroke, the name is the first that it lacks of `dead:compose2`, `dead:compose3` and so on. A layout that uses no compose sequence gets no such key. Each summary counts the rescued characters, as "only by compose".
 
 ## What's proved and what's tested
-The proofs begin with the files as they've been parsed, and end before the results are turned into text.
+The proofs are about the layouts and lists that the program works out. Reading the files, handing them to the proved code, and writing its answers out correctly are only tested. So is writing no file for a refused layout.
+
+Below, a *free stroke* is an empty one of the target's, on a key that the source uses, other than the space bar. The *first attempt* is how the characters are placed before any search for room, and before a compose key is added.
 
 **A reduced layout.** It's proved that:
 - Plain and shifted letters and digits stay on every stroke that the target has, and each is still on a plain or shifted stroke where it was.
@@ -120,7 +122,7 @@ The proofs begin with the files as they've been parsed, and end before the resul
 - Every sequence that fits the target types what it did before.
 - No key, layer or length of sequence is used that the target lacks. The compose key's plain stroke counts as the target's for this rule.
 - It types no character that the source couldn't, and apart from the compose key, it has no dead key that the source lacks. No other stroke is added on the space bar, or on a key that the source doesn't use.
-- No character is lost while one of the target's other strokes is empty, or a pair that begins with a dead key is unused, leaving aside pairs with the compose key. A different arrangement might still lose fewer.
+- No character is lost while there's a free stroke, or an unused pair that begins with a dead key. Pairs with the compose key don't count. Another arrangement, or fewer pins, might still lose fewer.
 
 That it types at least one character, and every required one, is checked on every run, and it's proved that no layout gets past those checks.
 
@@ -128,8 +130,8 @@ That it types at least one character, and every required one, is checked on ever
 - A layout is never refused if its plain and shifted letters and digits can stay or are spares, some character has a sequence that fits, and each required one does.
 - A letter or digit that "may not move" is plain or shifted, is on a stroke that the target lacks, and isn't a spare.
 - The characters that "the source can't type" are exactly the required ones that it can't.
-- Those for which "no place is left", or the search "gave up", are required and have no sequence that fits. An attempt with no pins used up every place and left them out, and the target has no compose key.
-- Those for which "the compose key has no room" are exactly the required ones that the first attempt, with no pins, can't type with that key added. Every compose sequence went to a character with no other place.
+- Those for which "no place is left", or the search "gave up", are required and have no sequence that fits. The first attempt, with no pins, used up every place and left them out, and the target has no compose key.
+- Those for which "the compose key has no room" are exactly the required ones that the first attempt, with no pins, left out and that key didn't rescue. Every compose sequence went to a character with no other place.
 - If "it would type nothing", no other reason applies, and no character could be typed even after relocation.
 
 That no other arrangement would have held them, when no place is left, is only tested. The tests use small layouts, with `strokes` from 1 to 4. If the search gave up, there may be such an arrangement. That can only happen if `strokes` is 3 or more.
@@ -143,9 +145,13 @@ Which characters are rescued, which lines are honored, which sequence each chara
 **Pins.** All of the above holds with them. It's also proved that:
 - Each pin either types its character or is among the skipped, never both.
 - A pin that says what its stroke already types is honored, if the target has that stroke.
-- So is every pin of one of the source's characters to a free stroke, unless the first attempt with them all leaves out a required character.
+- If the first attempt, with all the pins, places every required character, then every pin of one of the source's characters to a free stroke is honored.
 
-Which pins give way then is only tested, against a model, or by examples if a compose key makes the room. The order and the count of the skipped are only tested too. A layout with no pins is proved to start from the same keys and chains as before. That it ends the same is only tested.
+Otherwise, which of those pins are kept is only tested: against a model, or by examples if a compose key makes the room. These are only tested too:
+- A layout is ported as if it didn't have its skipped pins. With a nearly full compose key, one pin too many can cost it another pin, or get it refused ([a known bug](REVIEWS.md)).
+- A pinned character isn't also moved or rescued.
+- The skipped pins are listed in order, and counted.
+- A layout with no pins gives the same result as it did before the program had pins.
 
 **The list of changes.** It's proved that:
 - Each old sequence that has its own line gave its character or dead key and no longer does. Each new one gives it, and a dropped dead key is on no key.
@@ -162,13 +168,13 @@ That a chain with more than 100 ways gets no second line is only tested, and so 
 - A chain with a symbol that's on no key is left out.
 - A character is required just if one of those files requires it.
 
-The order of the required list, the preferred list and which families count as mistakes are only tested, against a model.
+Which characters are preferred, the order of both lists, and which uses of `inherit` are mistakes are only tested, against a model.
 
 **The output folder.** It's proved that:
 - Before any file is replaced or removed, each layout and changes.txt there has been seen to begin with the program's comment.
 - No other file is removed.
 - A run that finishes writing has removed or rewritten every one of them, and has saved changes.txt and a file for each result.
 
-**Checked as it runs.** If inheritance found no line for something that an ancestor mentions, the search for room chose a chain that can't be brought back, or the program miscounted the free places or the compose sequences, it would stop before writing anything.
+**Checked as it runs.** The program would stop with exit code 101, before writing anything, if it missed an inherited line, chose a chain that can't be brought back, or miscounted the free places or the compose sequences. It isn't proved that these never happen.
 
-**Also only tested:** parsing the files and spelling the results, that the command writes the right results and none for a refused layout, priority and resemblance, links between the folders, and runs that overlap or crash. One test runs the command on drawn layouts, and tries each line of changes.txt on the layout file beside it.
+**Also only tested:** priority and resemblance, links between the folders, and runs that overlap or crash. One test runs the command on drawn layouts, and tries each line of changes.txt on the layout file beside it.
