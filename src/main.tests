@@ -122,6 +122,43 @@ fn port_to(target_lines: Str, layouts: [(Text, Text)], more_layers: Str = "") ->
   run_command("target in out")
 }
 
+const stray_accent = """
+  layers plain shift fn meta hyper
+  key a a dead:x € dead:y €
+  chain dead:x a -> á
+  """
+
+test "an accent whose dead key is dropped doesn't cost a character from a key" with scenarios {
+  scenarios.run(main, autostart: false, () => {
+    summary = "x: 3 sequences changed, 1 character lost\n"
+    expect port_to("strokes 2\nrow a", [("x", "{stray_accent}\nchain dead:y a -> ǎ")])
+      == CommandResult { stdout: summary }
+    rows = """
+      changed  €       fn+a     -> shift+a shift+a
+      changed  €       hyper+a  -> shift+a shift+a
+      dropped  dead:y  meta+a
+      lost     ǎ       meta+a a
+      """
+    expect read_file("out/changes.txt") == "{marker}\n{summary}{rows}\n"
+  })
+}
+
+test "an accent goes first if it's ASCII, is listed or gets its own chain back" with scenarios {
+  scenarios.run(main, autostart: false, () => {
+    moves = "layers plain shift fn meta hyper super\nkey a a -- € dead:y € £"
+    ported = port_to("strokes 2\nrow a", [
+      ("ascii", "{stray_accent}\nchain dead:y a -> ^"),
+      ("likes", "{stray_accent}\nchain dead:y a -> ǎ\nprefer ǎ"),
+      ("moves", "{moves}\nchain dead:y a -> ǎ"),
+    ])
+    expect ported == CommandResult {
+      stdout: "ascii: 2 sequences changed, 1 character lost\n"
+        + "likes: 2 sequences changed, 1 character lost\n"
+        + "moves: 3 sequences changed, 1 character lost\n",
+    }
+  })
+}
+
 test "a compose key rescues characters, and every summary counts them" with scenarios {
   scenarios.run(main, autostart: false, () => {
     pl = "pl: 6 sequences changed, 0 characters lost, 6 only by compose\n"
