@@ -1,7 +1,7 @@
 import ./changes
 import ./helpers { layout_of, press, press_each, target_of }
 import ./layout_file
-import ./samples { all_sequences, generate }
+import ./samples { all_sequences, generate, generate_with_pins }
 
 test "a layout is refused if a plain or shifted letter or digit is on a missing key" {
   cells = each("z", "-- Z", "7", "ё", "-- ٣")
@@ -168,4 +168,58 @@ test "chains with a symbol that's on no key make no difference" (seed: u32) {
 
   reduced = reduce(layout, target)
   expect reduced.keys == expected.keys and reduced.chains == expected.chains
+}
+
+// The characters that were given a place other than their own chain, a pin or a compose line.
+fn placed_afresh(layout: Layout, reduced: Keymap, target: Target) -> Set<Char> {
+  afresh = all_sequences(reduced).filter((strokes, made) => {
+    if strokes is [stroke] {
+      return layout.keymap.typed(strokes) != made and layout.pins.get(stroke) != made
+    }
+
+    if strokes[0] == target.compose_stroke() {
+      sequence = strokes[1..].filter_map(stroke => reduced.typed([stroke]))
+      return layout.compose_lines.get(sequence) != made
+    }
+
+    layout.keymap.chains.get(strokes.map(stroke => reduced.keys[stroke])) != made
+  })
+
+  Set.of(afresh.values())
+}
+
+// Lists each unlisted character that's lost, with each of its group that was placed afresh.
+fn losers_and_winners(layout: Layout, target: Target) -> List<(Char, Char)> {
+  reduced = reduce(layout, target)
+  listed = layout.required + layout.preferred
+  lost = changes.lost(layout.keymap, reduced).keys().filter(each => not listed.has(each))
+  placed = placed_afresh(layout, reduced, target).keys().filter(each => not listed.has(each))
+  lost.flat_map(loser => {
+    placed.filter(each => (Int(each) < 128) == (Int(loser) < 128)).map(winner => (loser, winner))
+  })
+}
+
+test "a character that had a stroke is never lost to one of its group that had none" (seed: u32) {
+  // Few layouts run out of places at just that point, so each seed draws many.
+  for turn in 0..10 {
+    (drawn, target) = generate_with_pins(seed +% u32(turn))
+    layout = Layout { ..drawn, required: drawn.required.first_items(turn % 3) }
+    contests = losers_and_winners(layout, target) catch _ { continue }
+    for (loser, winner) in contests {
+      expect layout.keymap.has_symbol(:character(winner))
+        or not layout.keymap.has_symbol(:character(loser))
+    }
+  }
+}
+
+test "a group's new places go to what was easier to type, and then to lower codes" (seed: u32) {
+  for turn in 0..10 {
+    (drawn, target) = generate(seed +% u32(turn))
+    layout = Layout { ..drawn, required: [] }
+    contests = losers_and_winners(layout, target) catch :types_nothing { continue }
+    easiest = layout.keymap.sequences()
+    for (loser, winner) in contests {
+      expect (keymap.effort(easiest[winner]), winner) < (keymap.effort(easiest[loser]), loser)
+    }
+  }
 }
