@@ -20,7 +20,7 @@
 13. A compose key only adds. A layout that's written without it is written with it, and each sequence that it had without it types the same.
 14. No character is lost while a compose sequence is unused, or is spent on a character that can be typed another way.
 15. Each pin of a written layout either types its character or is listed as skipped, never both.
-16. A layout with no pins gives the same result as it did before there were pins.
+16. An unlisted character that had its own stroke is never lost while another unlisted one of its group, which had none, is given a new place, unless that's its own chain, a pin or a compose line of mine.
 
 They all hold for a layout with its pins and its compose key. In 1 and 3, what my source has on that key is on a key that the target lacks.
 
@@ -35,7 +35,7 @@ They all hold for a layout with its pins and its compose key. In 1 and 3, what m
 - A required character that even the source can't type refuses the layout. A preferred one is ignored.
 - A chain with a symbol that's on no key is ignored, since shared accent tables depend on that. A required list is the guard against a misspelled one.
 - Priority outranks losing fewer characters: a required character takes the last free stroke even if a dead key there would have saved others too. The search for room serves only required characters.
-- Among unlisted characters, those that a moved dead key would bring back go first, then those that were easier to type, and then lower code points.
+- A character goes early for its own chain only if that lacks nothing but dead keys once the pins are placed.
 - A free place is an empty stroke, or an unused pair that begins with a dead key. No dead key or longer sequence is invented, apart from the compose key and its sequences. That key is in no pair with a dead key.
 - No stroke is added on the space bar, or on a key that the source layout doesn't use, even to avoid a refusal. "No place is left" doesn't count those strokes.
 - A dead key that fits stays, even if none of its chains do. If the target has no dead keys, its stroke becomes free.

@@ -53,15 +53,15 @@ Write a character as itself, as `U+00E9`, or as `space`. You choose the names of
 ## Where characters go
 Plain and shifted letters and digits never move, so one that's on a key that the target lacks refuses the layout, unless it's a spare. It's a spare if the source has the same character, plain or shifted, on a key that the target has, as with a keypad's digits. A copy on another layer, from a chain or in the other case doesn't count. A spare is dropped, and listed as `changed  1  kp1  -> 1`.
 
-[Pins](#pins) are placed first. After that, only a character with no sequence that fits and no honored pin is given a place. The required ones choose first and then the preferred, in the order listed. Next comes ASCII, and then the rest. Each takes the first of these that it can:
+[Pins](#pins) are placed first. After that, only a character with no sequence that fits and no honored pin is given a place. The required ones choose first and then the preferred, in the order listed. Next come two groups of unlisted characters: ASCII, and then the rest. In a group, one that had no stroke goes early if moving dead keys gets its own chain back. The others wait their turn: easier to type in the source first, and then the lower code point. In its turn, each takes the first of these that it can:
 
 1. Its own chain, with the dead keys moved to free strokes. A character that had a stroke of its own tries step 2 first.
 2. A free stroke: on the key of a character that it resembles (`ø` on O, `€` on E, `Ä` with `ä`), on its old key, or else nearby.
 3. An unused pair of a dead key and one more stroke, chosen by resemblance too.
 
-If none is left, the character is lost, unless a compose key rescues it.
+If none is left, the character is lost, unless a compose key rescues it. Priority outranks losing fewer, so preferring characters can, rarely, lose some that would have been kept.
 
-If that happens to a required character, there may still be room, since chains of three or more symbols can share their first two. So the program searches for long chains of the source's that would make room, brings those back first, and starts again. The layout is refused if there are none, or if there are too many choices to try, and the reason says which.
+If no place is left for a required character, there may still be room, since chains of three or more symbols can share their first two. So the program searches for long chains of the source's that would make room, brings those back first, and starts again. The layout is refused if there are none, or if there are too many choices to try, and the reason says which.
 
 A layout whose reduced form would type no character is refused too. If no other reason applies, the reason is "it would type nothing". A `partial` file may type nothing.
 
@@ -151,7 +151,6 @@ Otherwise, which of those pins are kept is only tested: against a model, or by e
 - A layout is ported as if it didn't have its skipped pins. With a nearly full compose key, one pin too many can cost it another pin, or get it refused ([a known bug](REVIEWS.md)).
 - A pinned character isn't also moved or rescued.
 - The skipped pins are listed in order, and counted.
-- A layout with no pins gives the same result as it did before the program had pins.
 
 **The list of changes.** It's proved that:
 - Each old sequence that has its own line gave its character or dead key and no longer does. Each new one gives it, and a dropped dead key is on no key.
@@ -177,4 +176,4 @@ Which characters are preferred, the order of both lists, and which uses of `inhe
 
 **Checked as it runs.** The program would stop with exit code 101, before writing anything, if it missed an inherited line, chose a chain that can't be brought back, or miscounted the free places or the compose sequences. It isn't proved that these never happen.
 
-**Also only tested:** priority and resemblance, links between the folders, and runs that overlap or crash. One test runs the command on drawn layouts, and tries each line of changes.txt on the layout file beside it.
+**Also only tested:** priority and resemblance, links between the folders, and runs that overlap or crash. Drawn layouts check that an unlisted character that had a stroke is never lost to one of its group that had none. One test runs the command on drawn layouts, and tries each line of changes.txt on the layout file beside it.

@@ -134,8 +134,8 @@ test "an accent whose dead key is dropped doesn't cost a character from a key" w
     expect port_to("strokes 2\nrow a", [("x", "{stray_accent}\nchain dead:y a -> ǎ")])
       == CommandResult { stdout: summary }
     rows = """
-      changed  €       fn+a     -> shift+a shift+a
-      changed  €       hyper+a  -> shift+a shift+a
+      changed  €       fn+a      -> shift+a shift+a
+      changed  €       hyper+a   -> shift+a shift+a
       dropped  dead:y  meta+a
       lost     ǎ       meta+a a
       """

@@ -10,9 +10,10 @@ pub type Tier = listed | ascii | other
 pub data Homeless {
   character: Char,
   tier: Tier,
+  rank: Int,                  // Where it's first listed. It's the same for all that aren't.
   sequence: List<Stroke>,     // The easiest way that the source has to type it.
   chains: List<Chain>,        // Those of the source's chains that can be typed, and make it.
-  can_follow_dead_key: Bool,  // It had no key of its own, and moving dead keys would bring it back.
+  can_follow_dead_key: Bool,  // It's unlisted, had no stroke, and needs only dead keys to move.
   lookalikes: List<Char>,
 }
 
@@ -70,20 +71,34 @@ pub fn queue(draft: Draft, listed: [Char]) -> List<Homeless> {
     if kept.has(character) { continue }
     tier = tier_of(character, ranks.has(character))
     chains = source_chains.swap_remove(character) else []
-    can_follow_dead_key =
-      sequence.size > 1 and chains.any(chain => lacks_only_dead_keys(draft, chain))
+    rank = ranks.get(character) else listed.size
+    can_follow_dead_key = tier != :listed
+      and sequence.size > 1
+      and chains.any(chain => lacks_only_dead_keys(draft, chain))
     lookalikes = resemblance.lookalikes(character)
-    waiting.push(Homeless { character, tier, sequence, chains, can_follow_dead_key, lookalikes })
+    waiting.push(Homeless {
+      character,
+      tier,
+      rank,
+      sequence,
+      chains,
+      can_follow_dead_key,
+      lookalikes,
+    })
   }
 
-  // What can follow a dead key goes early, since a single stroke then brings back many characters.
-  waiting.sort_by(homeless => {
-    rank = ranks.get(homeless.character) else listed.size
-    cost = (not homeless.can_follow_dead_key, effort(homeless.sequence))
-    (Int(homeless.tier), rank, cost, homeless.character)
-  })
-
+  put_in_order(edit waiting)
   waiting
+}
+
+// What can follow a dead key goes early, since a single stroke then brings back many characters.
+// But once a tier has `tried` that, those of it that are left wait their turn.
+pub fn put_in_order(edit waiting: List<Homeless>, tried: Tier? = none) {
+  waiting.sort_by(homeless => {
+    goes_early = homeless.can_follow_dead_key and homeless.tier != tried
+    cost = (not goes_early, effort(homeless.sequence))
+    (Int(homeless.tier), homeless.rank, cost, homeless.character)
+  })
 }
 
 // Lists the characters that `arranged` loses, in the order that a compose key rescues them.

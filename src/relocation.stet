@@ -2,7 +2,7 @@
 import ./draft { Draft, has_no_free_pair, has_no_free_stroke, is_full }
 import ./keymap { Chain, Symbol }
 import ./places
-import ./priority { Homeless }
+import ./priority { Homeless, Tier }
 
 fn move_symbol(edit draft: Draft, symbol: Symbol, later: [Homeless]) {
   proved require draft.target.has_dead_keys()
@@ -48,14 +48,21 @@ pub fn bring_back_all(edit draft: Draft, chains: Map<Char, Chain>) {
   }
 }
 
-// Moves as few dead keys as it can, and returns false if no chain can be brought back.
+// Picks the character's chain that needs fewest dead keys to move, and nothing else.
+fn own_chain(draft: Draft, homeless: Homeless) -> Chain? {
+  claim if result is some(chain) { draft.can_add_chain(chain) }
+
+  usable = homeless.chains.filter(chain => priority.lacks_only_dead_keys(draft, chain))
+  usable.min_by(chain => (missing_symbols(draft, chain).size, chain.size))
+}
+
+// Returns false if no chain can be brought back.
 fn place_by_own_chain(edit draft: Draft, homeless: Homeless, later: [Homeless]) -> Bool {
   proved require draft.source.has_character(homeless.character)
   claim draft.extends(old draft)
   claim if result { draft.reduced.has_character(homeless.character) }
 
-  usable = homeless.chains.filter(chain => priority.lacks_only_dead_keys(draft, chain))
-  chain = usable.min_by(each => (missing_symbols(draft, each).size, each.size)) else return false
+  chain = own_chain(draft, homeless) else return false
   if missing_symbols(draft, chain).size > draft.free_strokes().size { return false }
 
   bring_back(edit draft, chain, homeless.character, later)
@@ -136,6 +143,73 @@ fn restore_chains(edit draft: Draft) {
   }
 }
 
+// `waiting` has only the source's characters, and among them all that the draft lacks.
+spec fn is_queue(waiting: [Homeless], draft: Draft) -> Bool {
+  (every homeless in waiting { draft.source.has_character(homeless.character) })
+    and every character: Char {
+      if draft.source.has_character(character) and not draft.reduced.has_character(character) {
+        any homeless in waiting { homeless.character == character }
+      }
+    }
+}
+
+// Those at the front of the queue went early to get their own chains back, and get no other place.
+fn follow_dead_keys(edit draft: Draft, edit waiting: List<Homeless>, tier: Tier) {
+  proved require is_queue(waiting, draft)
+  claim draft.extends(old draft) and is_queue(waiting, draft)
+
+  var followed = Set<Char>(), free_count = draft.free_strokes().size
+  for turn, homeless in waiting {
+    invariant draft.extends(old draft)
+    invariant every character in followed { draft.reduced.has_character(character) }
+
+    if homeless.tier != tier or not homeless.can_follow_dead_key { break }
+    chain = own_chain(draft, homeless) else continue
+    if missing_symbols(draft, chain).size > free_count { continue }
+
+    spec earlier = draft.reduced
+    bring_back(edit draft, chain, homeless.character, waiting[turn + 1..])
+    proof keymap.keeps_characters(earlier, draft.reduced)
+    followed.add(homeless.character)
+    free_count = draft.free_strokes().size
+  }
+
+  proof keymap.keeps_characters(old draft.reduced, draft.reduced)
+  waiting.retain(homeless => not followed.has(homeless.character))
+  priority.put_in_order(edit waiting, tried: tier)
+}
+
+// Places the tier that's at the front of the queue. Returns false if the places run out.
+fn place_tier(edit draft: Draft, edit waiting: List<Homeless>, tier: Tier) -> Bool {
+  proved require is_queue(waiting, draft)
+  claim draft.extends(old draft)
+  claim if result {
+    is_queue(waiting, draft)
+  } else {
+    is_full(draft.reduced, draft.source, draft.target)
+  }
+
+  // Room is made for one tier at a time, so that a higher one never gives up strokes to a lower.
+  make_room(edit draft, waiting.filter(homeless => homeless.tier == tier))
+  proof keymap.keeps_characters(old draft.reduced, draft.reduced)
+  follow_dead_keys(edit draft, edit waiting, tier)
+
+  spec started = draft.reduced
+  count = waiting.count(homeless => homeless.tier == tier)
+  for turn in 0..count {
+    invariant draft.extends(old draft) and draft.reduced.includes(started)
+    invariant every placed in waiting[..turn] { draft.reduced.has_character(placed.character) }
+
+    spec earlier = draft.reduced
+    if not place(edit draft, waiting[turn], waiting[turn + 1..]) { return false }
+    proof keymap.keeps_characters(earlier, draft.reduced)
+  }
+
+  proof keymap.keeps_characters(started, draft.reduced)
+  waiting.remove_range(0, count)
+  true
+}
+
 // `listed` has the required characters and then the preferred ones.
 pub fn relocate(edit draft: Draft, listed: [Char]) {
   claim draft.extends(old draft)
@@ -143,24 +217,14 @@ pub fn relocate(edit draft: Draft, listed: [Char]) {
     if draft.source.has_character(character) { draft.reduced.has_character(character) }
   }
 
-  waiting = priority.queue(draft, listed)
-  for turn, homeless in waiting {
-    invariant draft.extends(old draft)
-    invariant every placed in waiting[..turn] { draft.reduced.has_character(placed.character) }
+  var waiting = priority.queue(draft, listed)
+  while waiting.first()?.tier is some(tier) {
+    invariant draft.extends(old draft) and is_queue(waiting, draft)
 
-    spec earlier = draft.reduced
-
-    // Room is made for one tier at a time, so that a higher one never gives up strokes to a lower.
-    if turn == 0 or waiting[turn - 1].tier != homeless.tier {
-      make_room(edit draft, waiting.filter(other => other.tier == homeless.tier))
-    }
-
-    if not place(edit draft, homeless, waiting[turn + 1..]) { break }
-    proof keymap.keeps_characters(earlier, draft.reduced)
+    if not place_tier(edit draft, edit waiting, tier) { break }
   }
 
   spec unrestored = draft.reduced
   restore_chains(edit draft)
-  proof keymap.keeps_characters(old draft.reduced, unrestored)
   proof keymap.keeps_characters(unrestored, draft.reduced)
 }

@@ -76,6 +76,13 @@ test "with no stroke left, a character goes after a dead key, on what it resembl
   expect places_of("øØấ", text, target_of("a o 1", 2, "")) == "1 o, 1 shift+o, shift+1 a"
 }
 
+test "an accent whose dead key can't move waits its turn, in ASCII as in the rest" {
+  (stray, own, follower) = each(("á", "€", "ǎ"), ("#", "@", "^"))
+  text = "key a a -- dead:y dead:x {own}\nchain dead:x a -> {stray}\nchain dead:y a -> {follower}"
+  expect places_of("{stray}{own}{follower}", text, target_of("a", 2, ""))
+    == "lost, shift+a shift+a, shift+a a"
+}
+
 test "a pair isn't given away while its own character is waiting for it" {
   text = "key a a A\nkey r r R\nkey e e E €\nkey 1 1 -- dead:acute{acute}\nrequire á € é"
   expect places_of("á€éÉ", text, target_of("a r e 1", 2, ""))
