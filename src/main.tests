@@ -353,6 +353,32 @@ test "a pinned character can follow the compose key, which can't be pinned" with
   })
 }
 
+const crowded_a = "layers plain shift altgr fn\nkey a a A @ €"
+
+test "the space bar is given no character or pin, whatever it types" with scenarios {
+  scenarios.run(main, autostart: false, () => {
+    layouts: List<(Text, Text)> = [
+      ("kh", "{crowded_a}\nkey space U+200B space"),
+      ("pinned", "inherit kh\npin altgr+space -> @"),
+      ("spc", "{crowded_a}\nkey spc space"),
+    ]
+    summary = "0 sequences changed, 1 character lost"
+    expect port_to("strokes 2\nrow a\nrow space spc", layouts, "altgr") == CommandResult {
+      stdout: "kh: {summary}\npinned: {summary}, 1 pin skipped\nspc: {summary}\n",
+    }
+  })
+}
+
+test "a key that types a space beside the space bar offers its strokes" with scenarios {
+  scenarios.run(main, autostart: false, () => {
+    text = "{crowded_a}\nkey grave space ~\nkey space space\nrequire €"
+    summary = "x: 1 sequence changed, 0 characters lost\n"
+    expect port_to("strokes 2\nrow a grave\nrow space", [("x", text)], "altgr")
+      == CommandResult { stdout: summary }
+    expect read_file("out/changes.txt") == "{marker}\n{summary}changed  €  fn+a  -> altgr+grave\n"
+  })
+}
+
 test "a mistake in a pin stops the run, and names its line" with scenarios {
   pin = each("shift+altgr+a -> ä", "altgr+a a -> ä", "fn+a -> dead:acute")
   scenarios.run(main, autostart: false, () => {
