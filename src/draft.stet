@@ -34,10 +34,20 @@ pub spec fn stays_within(reduced: Keymap, target: Target) -> Bool {
   keys_fit and every chain, _ in reduced.chains { chain.size <= target.max_strokes }
 }
 
-// The source uses this key, and not as its space bar.
+spec fn uses_key(source: Keymap, key: Text) -> Bool {
+  any used, _ in source.keys { used.key == key }
+}
+
+spec fn is_space_bar(source: Keymap, key: Text) -> Bool {
+  if uses_key(source, "space") {
+    key == "space"
+  } else {
+    source.keys.get(Stroke { layer: [], key }) == Symbol.character(' ')
+  }
+}
+
 spec fn is_ordinary_key(source: Keymap, key: Text) -> Bool {
-  (any used, _ in source.keys { used.key == key })
-    and source.keys.get(Stroke { layer: [], key }) != Symbol.character(' ')
+  uses_key(source, key) and not is_space_bar(source, key)
 }
 
 spec fn is_offered(source: Keymap, target: Target, stroke: Stroke) -> Bool {

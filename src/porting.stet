@@ -247,6 +247,13 @@ pub fn reduce(layout: Layout, target: Target) -> Keymap {
     any character in layout.required { not first.can_type(character) }
   }
 
+  // The key named space gains nothing, whatever it types, unless the target composes with it.
+  claim if succeeds and target.compose_key != "space" {
+    every stroke, symbol in result.keys {
+      if stroke.key == "space" { layout.keymap.keys.get(stroke) == symbol }
+    }
+  }
+
   // Someone can type on it.
   claim if succeeds {
     any character: Char { result.can_type(character) }
