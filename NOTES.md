@@ -1,6 +1,7 @@
 # Notes
 
 ## Open questions
+- What if the target's compose key is the space bar, as with `compose space`? It still becomes the compose key. The target has set it aside, and rule 14 forbids losing characters that it could rescue.
 - What if pins leave no room for a required character? They give way, since rule 8 forbids refusing a layout that has room. Each is kept if there's still room with those kept before it, going by code point and then by stroke as text.
 - Should such a pin stay if a compose key could rescue the required character? It stays only if the layout would be refused without that key. Otherwise the key would change what the pin's stroke types, against rule 13.
 
@@ -21,8 +22,9 @@
 14. No character is lost while a compose sequence is unused, or is spent on a character that can be typed another way.
 15. Each pin of a written layout either types its character or is listed as skipped, never both.
 16. An unlisted character that had its own stroke is never lost while another unlisted one of its group, which had none, is given a new place, unless that's its own chain, a pin or a compose line of mine.
+17. No stroke is added on my space bar, and any other key that I use offers its empty strokes.
 
-They all hold for a layout with its pins and its compose key. In 1 and 3, what my source has on that key is on a key that the target lacks.
+They all hold for a layout with its pins and its compose key. In 1, 3 and 17, what my source has on that key is on a key that the target lacks.
 
 ## Other rules
 - The program reads only its own formats, and knows the recovery screen only from the target file. XKB, KLC or CLDR layouts have to be converted first.
@@ -37,7 +39,7 @@ They all hold for a layout with its pins and its compose key. In 1 and 3, what m
 - Priority outranks losing fewer characters: a required character takes the last free stroke even if a dead key there would have saved others too. The search for room serves only required characters.
 - A character goes early for its own chain only if that lacks nothing but dead keys once the pins are placed.
 - A free place is an empty stroke, or an unused pair that begins with a dead key. No dead key or longer sequence is invented, apart from the compose key and its sequences. That key is in no pair with a dead key.
-- No stroke is added on the space bar, or on a key that the source layout doesn't use, even to avoid a refusal. "No place is left" doesn't count those strokes.
+- The space bar, and a key that the source layout doesn't use, gain no stroke even to avoid a refusal. "No place is left" doesn't count those strokes.
 - A dead key that fits stays, even if none of its chains do. If the target has no dead keys, its stroke becomes free.
 - If places are too few for the listed characters, for ASCII or for the rest, the source's dead keys get free strokes just before that group chooses, to open more pairs.
 - A character that isn't required can take a stroke ahead of the listed ones, if the search for room brings back a required character's chain that needs it.

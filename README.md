@@ -59,9 +59,11 @@ Plain and shifted letters and digits never move, so one that's on a key that the
 2. A free stroke: on the key of a character that it resembles (`ø` on O, `€` on E, `Ä` with `ä`), on its old key, or else nearby.
 3. An unused pair of a dead key and one more stroke, chosen by resemblance too.
 
-If none is left, the character is lost, unless a compose key rescues it. Priority outranks losing fewer, so preferring characters can, rarely, lose some that would have been kept.
+A free stroke is an empty one of the target's, on a key that the source uses, other than the space bar. If the source uses a key named `space`, that alone is its space bar, whatever it types. Otherwise it's each key whose plain stroke types a space.
 
-If no place is left for a required character, there may still be room, since chains of three or more symbols can share their first two. So the program searches for long chains of the source's that would make room, brings those back first, and starts again. The layout is refused if there are none, or if there are too many choices to try, and the reason says which.
+If no place is left, the character is lost, unless a compose key rescues it. Priority outranks losing fewer, so preferring characters can, rarely, lose some that would have been kept.
+
+If it's a required character, there may still be room, since chains of three or more symbols can share their first two. So the program searches for long chains of the source's that would make room, brings those back first, and starts again. The layout is refused if there are none, or if there are too many choices to try, and the reason says which.
 
 A layout whose reduced form would type no character is refused too. If no other reason applies, the reason is "it would type nothing". A `partial` file may type nothing.
 
@@ -114,7 +116,7 @@ The reduced layout has `dead:compose` on the key, and a `chain` line for each se
 ## What's proved and what's tested
 The proofs are about the layouts and lists that the program works out. Reading the files, handing them to the proved code, and writing its answers out correctly are only tested. So is writing no file for a refused layout.
 
-Below, a *free stroke* is an empty one of the target's, on a key that the source uses, other than the space bar. The *first attempt* is how the characters are placed before any search for room, and before a compose key is added.
+Below, the *first attempt* is how the characters are placed before any search for room, and before a compose key is added.
 
 **A reduced layout.** It's proved that:
 - Plain and shifted letters and digits stay on every stroke that the target has, and each is still on a plain or shifted stroke where it was.

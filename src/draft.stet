@@ -208,7 +208,12 @@ pub fn Draft.free_strokes(self) -> List<Stroke> {
 
   var used_keys = Set.of(@source.keys.map((stroke, _) => stroke.key))
   prove every used, _ in @source.keys { used_keys.has(used.key) }
-  used_keys.retain(key => @source.typed([Stroke { layer: [], key }]) != ' ')
+  if used_keys.has("space") {
+    used_keys.swap_remove("space")
+  } else {
+    used_keys.retain(key => @source.typed([Stroke { layer: [], key }]) != ' ')
+  }
+
   prove every key: Text { used_keys.has(key) == is_ordinary_key(@source, key) }
 
   var free = List<Stroke>()
