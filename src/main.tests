@@ -353,6 +353,36 @@ test "a pinned character can follow the compose key, which can't be pinned" with
   })
 }
 
+test "one pin too many for the compose key is the only one that's skipped" with scenarios {
+  scenarios.run(main, autostart: false, () => {
+    base = """
+      partial
+      key a a A
+      layers f1 f2 f3 f4 f5 f6 f7
+      key a dead:x dead:y dead:z @
+      key b à á â ã ä å æ
+      key c ç è é ê ë ì í
+      key d î ï ð ñ ò ó ô
+      """
+    layouts: List<(Text, Text)> = [
+      ("base", base),
+      ("first", "inherit base\nrequire à..ô\npin l3+a -> a\npin l4+a -> à\npin l5+a -> á"),
+      ("last", "inherit base\nrequire à..ó\npin l3+a -> @\npin l4+a -> à\npin l5+a -> à"),
+      ("three", "inherit two\npin l5+a -> á"),
+      ("two", "inherit base\nrequire à..ô\npin l3+a -> à\npin l4+a -> á"),
+    ]
+    summary = "25 sequences changed, 0 characters lost, 15 only by compose"
+    skips = "{summary}, 1 pin skipped"
+    expect port_to("strokes 3\nrow a\ncompose menu", layouts, "l3 l4 l5")
+      == CommandResult { stdout: "first: {skips}\nlast: {skips}\nthree: {skips}\ntwo: {summary}\n" }
+
+    lines = (read_file("out/changes.txt") else panic("no changes were written")).lines()
+    expect lines.filter(line => line.starts_with("skipped")).map(line => line.words().list()[2])
+      == ["l3+a", "l5+a", "l5+a"]
+    expect read_file("out/three.layout") == read_file("out/two.layout")
+  })
+}
+
 const crowded_a = "layers plain shift altgr fn\nkey a a A @ €"
 
 test "the space bar is given no character or pin, whatever it types" with scenarios {
