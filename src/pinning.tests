@@ -1,3 +1,4 @@
+import random
 import ./helpers { layout_of, press, target_of }
 import ./inheritance { Layout }
 import ./layout_file
@@ -151,4 +152,66 @@ test "with pins too, a compose key only adds" (seed: u32) {
   without = all_sequences(reduce(layout, target.without_compose())) catch _ { return }
   after = all_sequences(reduce(layout, target))
   expect after.filter((strokes, _) => strokes[0] != target.compose_stroke()) == without
+}
+
+// Draws a layout with one key, whose free strokes are wanted by dead keys and by pins. It requires
+// far more than they can hold, so the tests below try each shorter list too.
+fn generate_nearly_full(seed: u32) -> (Layout, Target) {
+  var rng = random.new(seed), text = "key a a A\nlayers fn\n"
+  for at in 0..rng.below(5) { text.add("key d{at} dead:d{at}\n") }
+  characters = "αβγδεζηθικλμνξοπρστυφχψωабвгдежзийклмноп".char_list()
+  for at, character in characters { text.add("key k{at} {character}\n") }
+
+  free_layers = ["l3", "l4", "l5", "l6"].first_items(3 + rng.below(2))
+  for layer in free_layers + ["fn"] {
+    if rng.below(5) > 0 {
+      text.add("pin {layer}+a -> {"aαβγδп".char_list()[rng.below(6)]}\n")
+    }
+  }
+
+  target = target_of("a", 2 + min(rng.below(4), 1), free_layers.join(" "))
+  (Layout { ..layout_of(text), required: characters }, Target { ..target, compose_key: "menu" })
+}
+
+// Counts the places of such a layout, in which dead keys get the strokes that pins leave.
+fn is_roomy(layout: Layout, target: Target, pins: Pins) -> Bool {
+  free = target.layers.size - 2 - pins.size
+  dead_keys = min(free, layout.keymap.symbols().count(symbol => symbol is :dead(_)))
+  pinned = Set.of(pins.values() + ['a', 'A'])
+  characters = pinned.size + free - dead_keys
+  pairs = dead_keys * (characters + dead_keys)
+  composed = if target.compose_key is none { 0 } else { characters.pow(target.max_strokes - 1) }
+  layout.required.count(each => not pinned.has(each)) <= free - dead_keys + pairs + composed
+}
+
+test "if all the pins but one leave room, the last such one is all that gives way" (seed: u32) {
+  (drawn, target) = generate_nearly_full(seed)
+  open = drawn.pins.filter((stroke, _) => target.has_stroke(stroke))
+  in_order = open.keys().sorted_by(stroke => (open[stroke], stroke.layer))
+  choices = [open] + in_order.reversed().map(spare => open.filter((stroke, _) => stroke != spare))
+  for size in 1..=drawn.required.size {
+    layout = Layout { ..drawn, required: drawn.required[..size] }
+    if is_roomy(layout, target.without_compose(), Map()) { continue }
+    kept = choices.first_where(pins => is_roomy(layout, target, pins)) else return
+    reduced = reduce(layout, target)
+    expect kept.all((stroke, pinned) => reduced.typed([stroke]) == pinned)
+    expect reduced.keys == reduce(Layout { ..layout, pins: kept }, target).keys
+  }
+}
+
+test "with a compose key, one more pin never refuses a layout whose pins were honored" (seed: u32) {
+  (drawn, target) = generate_nearly_full(seed)
+  open = drawn.pins.filter((stroke, _) => target.has_stroke(stroke))
+  for size in 1..=drawn.required.size {
+    layout = Layout { ..drawn, required: drawn.required[..size], pins: open }
+    _ = reduce(layout, target) catch _ {
+      for added, _ in open {
+        pins = open.filter((stroke, _) => stroke != added)
+        earlier = reduce(Layout { ..layout, pins }, target) catch _ { continue }
+        expect pins.any((stroke, pinned) => earlier.typed([stroke]) != pinned)
+      }
+
+      return
+    }
+  }
 }
