@@ -2,8 +2,6 @@
 
 ## Open questions
 - What if the target's compose key is the space bar, as with `compose space`? It still becomes the compose key. The target has set it aside, and rule 14 forbids losing characters that it could rescue.
-- What if pins leave no room for a required character? They give way, since rule 8 forbids refusing a layout that has room. Each is kept if there's still room with those kept before it, going by code point and then by stroke as text.
-- Should such a pin stay if a compose key could rescue the required character? It stays only if the layout would be refused without that key. Otherwise the key would change what the pin's stroke types, against rule 13.
 
 ## Rules that must always hold
 1. Every plain or shifted letter or digit on a key that the target has stays there, and a written layout types each of my plain and shifted letters and digits on a plain or shifted stroke where it always was.
@@ -23,6 +21,7 @@
 15. Each pin of a written layout either types its character or is listed as skipped, never both.
 16. An unlisted character that had its own stroke is never lost while another unlisted one of its group, which had none, is given a new place, unless that's its own chain, a pin or a compose line of mine.
 17. No stroke is added on my space bar, and any other key that I use offers its empty strokes.
+18. With a compose key, a layout that's written with all its pins honored is never refused because I add a pin on another stroke.
 
 They all hold for a layout with its pins and its compose key. In 1, 3 and 17, what my source has on that key is on a key that the target lacks.
 
@@ -49,7 +48,7 @@ They all hold for a layout with its pins and its compose key. In 1, 3 and 17, wh
 - A layout that uses none of its compose sequences gets no compose key.
 - A source's own dead key on the compose key is listed as changed or dropped, as on any missing key.
 - A pin is skipped if its stroke has another character or a dead key that fits.
-- A pin also gives way if the search for room gives up with it. Pins are tried in turn, and not in every combination.
+- A pin also gives way if the search for room gives up with it.
 - A pin doesn't make a letter or digit a spare.
 - A pin's plain stroke may be written as `e` or as `plain+e`.
 - changes.txt gives a character's compose sequence if that's now its easiest, even if it has another place, unless its own chain came back.

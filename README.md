@@ -80,7 +80,11 @@ One layout serves several targets, so a pin that can't be honored is skipped, an
 - Its stroke has another character, or a dead key that fits.
 - It would leave no room for a required character.
 
-In that last case, pins are taken by code point and then by stroke as text, and each is kept if the program still finds room with those kept before it. A compose key counts as room only if the layout would be refused without it. If no room is found even then, the layout is refused as it would be with no pins.
+In that last case, pins are taken by code point and then by stroke as text, and each is kept if the program still finds room with those kept before it. A compose key counts as room only if the layout would be refused without it.
+
+For such a layout, all the pins stay if together they leave room. If they don't, but all except one do, only that one gives way. If several could be that one, it's the last in that order. Pins that are skipped for other reasons don't count.
+
+That's the limit: pins aren't tried in every combination. If two or more have to go, they're taken in order as above, several at once where there's room for them together. So more may give way than had to. If no room is found that way, the layout is refused as it would be with no pins, though some choice of pins might have left room.
 
 changes.txt lists a written layout's skipped pins after its other lines, in that same order, and the summary ends with their count if there are any. An honored pin gets no line of its own.
 
@@ -149,8 +153,9 @@ Which characters are rescued, which lines are honored, which sequence each chara
 - A pin that says what its stroke already types is honored, if the target has that stroke.
 - If the first attempt, with all the pins, places every required character, then every pin of one of the source's characters to a free stroke is honored.
 
-Otherwise, which of those pins are kept is only tested: against a model, or by examples if a compose key makes the room. These are only tested too:
-- A layout is ported as if it didn't have its skipped pins. With a nearly full compose key, one pin too many can cost it another pin, or get it refused ([a known bug](REVIEWS.md)).
+Otherwise, which of those pins are kept is only tested: against models, or by examples if a compose key makes the room and two or more have to go. These are only tested too:
+- A layout is ported as if it didn't have its skipped pins.
+- With a compose key, one more pin doesn't refuse a layout whose pins were all honored.
 - A pinned character isn't also moved or rescued.
 - The skipped pins are listed in order, and counted.
 

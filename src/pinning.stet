@@ -14,6 +14,10 @@ fn strokes_in_order(pins: Pins) -> List<Stroke> {
   pins.keys().sorted_by(stroke => (pins[stroke], stroke_text(stroke)))
 }
 
+pub fn all_but(pins: Pins, left_out: Stroke) -> Pins {
+  pins.filter((stroke, _) => stroke != left_out)
+}
+
 // Lists, in order, the free strokes that have a pin for one of the source's characters.
 pub fn open_strokes(draft: Draft, pins: Pins) -> List<Stroke> {
   claim result.all_distinct(stroke => stroke)

@@ -196,6 +196,23 @@ fn keep_pins(layout: Layout, target: Target, strokes: [Stroke], edit kept: Pins)
   }
 }
 
+// Chooses among `pins` if only a compose key makes room. Those on `strokes` can give way.
+// A pinned character opens compose sequences, so several pins may leave room where fewer don't.
+fn pins_with_compose(layout: Layout, target: Target, pins: Pins, strokes: [Stroke]) -> Pins {
+  proved require target.compose_key is not none
+  claim result.is_empty() or has_room(layout, target, result)
+
+  if has_room(layout, target, pins) { return pins }
+  for stroke in reverse strokes {
+    others = pinning.all_but(pins, stroke)
+    if has_room(layout, target, others) { return others }
+  }
+
+  var kept: Pins = Map()
+  keep_pins(layout, target, strokes, edit kept)
+  kept
+}
+
 // Leaves out the pins that have to give way to required characters.
 fn chosen_pins(layout: Layout, target: Target) -> Pins {
   claim result.is_empty() or layout.required.is_empty() or has_room(layout, target, result)
@@ -215,7 +232,7 @@ fn chosen_pins(layout: Layout, target: Target) -> Pins {
     keep_pins(layout, bare_target, strokes, edit kept)
     if not has_room(layout, bare_target, kept) { panic("the search counted the places") }
   } else if target.compose_key is not none {
-    keep_pins(layout, target, strokes, edit kept)
+    kept = pins_with_compose(layout, target, layout.pins, strokes)
   }
 
   kept
