@@ -117,6 +117,42 @@ test "a pin too many is skipped, even if the layout would be refused without the
   expect ported("{helped}pin l5+a -> á", target) == ported(helped, target)
 }
 
+// The long chains need α and β pinned. There are `more` characters, to fill the compose key.
+fn with_long_chains(more: Int) -> (Layout, Target) {
+  own = "αβγδεζ".char_list().map(each => Int(each)) + List.filled_by(more, at => 0x4e00 + at)
+  var text = """
+    key a a dead:x
+    chain dead:x γ -> 1
+    chain dead:x α β -> 2
+    chain dead:x α α -> 3
+    chain dead:x β α -> 4
+    chain dead:x β β -> 5
+    chain dead:x α a -> ζ
+    pin l7+a -> α
+    pin l8+a -> β
+    require 1 γ δ ε 2..5 ζ α β
+    layers fn
+    """
+  for code in own {
+    text.add("\nkey k{code} U+{code.hex(4)}\nrequire U+{code.hex(4)}")
+  }
+
+  (layout_of(text), Target { ..target_of("a", 3, "l3 l4 l5 l6 l7 l8"), compose_key: "menu" })
+}
+
+test "a pin too many is skipped, even if another is honored only by chance" {
+  (drawn, target) = with_long_chains(55)
+  var layout = drawn
+
+  // With γ pinned there's no room, but without its pin, γ lands on that very stroke.
+  layout.pins[press("l4+a")[0]] = 'γ'
+  written = reduce(layout, target)
+  expect skipped(layout.pins, written) == []
+
+  layout.pins[press("l3+a")[0]] = 'a'
+  expect reduce(layout, target).keys == written.keys
+}
+
 // The tests below port small, crowded layouts, and then try every sequence of up to three strokes.
 
 test "pins refuse no layout, and displace nothing that fits or is required" (seed: u32) {
