@@ -251,3 +251,21 @@ test "with a compose key, one more pin never refuses a layout whose pins were ho
     }
   }
 }
+
+test "one more pin refuses nothing, even after pins that say where characters landed" (seed: u32) {
+  var rng = random.new(seed)
+  (drawn, target) = with_long_chains(54 + rng.below(2))
+  var layout = drawn
+  for _ in 0..rng.below(4) { layout.required.swap(rng.below(11), rng.below(11)) }
+  var written = reduce(layout, target) catch :compose_full(_) { return }
+
+  var strokes = press("l3+a l4+a l5+a l6+a")
+  rng.shuffle(edit strokes)
+  for stroke in strokes {
+    if not skipped(layout.pins, written).is_empty() { return }
+    :character(placed) = written.keys[stroke] else continue
+    layout.pins[stroke] = if rng.below(3) == 0 { 'a' } else { placed }
+    expect reduce(layout, target) succeeds
+    written = reduce(layout, target)
+  }
+}
