@@ -1,6 +1,7 @@
 # Notes
 
 ## Open questions
+- Is rule 18 worth trying every combination of pins? A pin that gives way is still honored if its character lands on its stroke. So before a refusal, the pins are chosen again without each one in turn, and that's used if it honors all the others. That isn't nested, since the time would double with each pin. So the rule could still fail with two such pins at once, long chains and a compose key that's exactly full.
 - What if the target's compose key is the space bar, as with `compose space`? It still becomes the compose key. The target has set it aside, and rule 14 forbids losing characters that it could rescue.
 
 ## Rules that must always hold

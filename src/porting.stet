@@ -213,6 +213,32 @@ fn pins_with_compose(layout: Layout, target: Target, pins: Pins, strokes: [Strok
   kept
 }
 
+// The last resort before a refusal. A pin that gives way may be honored anyway, if its character
+// lands on its stroke. So all the pins but one can be honored though they leave no room together.
+fn pins_by_chance(layout: Layout, target: Target, strokes: [Stroke]) -> Pins {
+  proved require target.compose_key is not none
+  claim result.is_empty() or has_room(layout, target, result)
+
+  // This is slow, so it's only tried if it could help. Only required characters get strokes
+  // here, and such a pin can only cost room by changing which long chains come back.
+  required = Set.of(layout.required)
+  if not strokes.any(stroke => required.has(layout.pins[stroke])) { return Map() }
+  has_long_chain = layout.keymap.chains.any(
+    (chain, character) => 2 < chain.size <= target.max_strokes and required.has(character)
+  )
+  if not has_long_chain { return Map() }
+
+  for stroke in reverse strokes {
+    others = strokes.filter(other => other != stroke)
+    kept = pins_with_compose(layout, target, pinning.all_but(layout.pins, stroke), others)
+    if kept.is_empty() { continue }
+    arranged = best_arrangement(layout, target.without_compose(), kept).keymap
+    if others.all(other => arranged.typed([other]) == layout.pins[other]) { return kept }
+  }
+
+  Map()
+}
+
 // Leaves out the pins that have to give way to required characters.
 fn chosen_pins(layout: Layout, target: Target) -> Pins {
   claim result.is_empty() or layout.required.is_empty() or has_room(layout, target, result)
@@ -233,6 +259,9 @@ fn chosen_pins(layout: Layout, target: Target) -> Pins {
     if not has_room(layout, bare_target, kept) { panic("the search counted the places") }
   } else if target.compose_key is not none {
     kept = pins_with_compose(layout, target, layout.pins, strokes)
+    if kept.is_empty() and not has_room(layout, target, kept) {
+      kept = pins_by_chance(layout, target, strokes)
+    }
   }
 
   kept
