@@ -409,6 +409,17 @@ test "a key that types a space beside the space bar offers its strokes" with sce
   })
 }
 
+test "a character goes on its lookalike's second key, if the first is full" with scenarios {
+  lines = each("key iso z Z |\nkey z z Z", "key z z Z\nkey iso z Z |")
+  scenarios.run(main, autostart: false, () => {
+    text = "layers plain shift altgr fn\nkey q q Q -- ž\n{lines}"
+    summary = "x: 1 sequence changed, 0 characters lost\n"
+    expect port_to("strokes 2\nrow q z iso", [("x", text)], "altgr")
+      == CommandResult { stdout: summary }
+    expect read_file("out/changes.txt") == "{marker}\n{summary}changed  ž  fn+q  -> altgr+z\n"
+  })
+}
+
 test "a mistake in a pin stops the run, and names its line" with scenarios {
   pin = each("shift+altgr+a -> ä", "altgr+a a -> ä", "fn+a -> dead:acute")
   scenarios.run(main, autostart: false, () => {

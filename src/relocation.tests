@@ -25,6 +25,23 @@ test "failing those, it takes the nearest key that no other character wants" {
   expect places_of("☂☃✓", text, target_of("a s d f", 1)) == "altgr+a, altgr+d, altgr+s"
 }
 
+test "a lookalike's second key is left for the character that's waiting for it" {
+  text = "layers plain shift altgr fn\nkey q q Q -- ž\nkey iso z Z | ☃\nkey z z Z\nprefer ☃"
+  expect places_of("☃ž", text, target_of("q a iso z", 1)) == "altgr+q, altgr+z"
+}
+
+test "a dead key and a pair also go by a lookalike's second key" {
+  keys = "layers plain shift altgr fn\nkey q q Q -- dead:x\nkey 6 6 ^ ¬\nkey z z ^\nkey space space"
+  expect places_of(
+    "â",
+    "{keys}\nchain dead:x space -> ^\nchain dead:x q -> â",
+    target_of("q 6 z space", 2),
+  ) == "altgr+z q"
+
+  text = "key q q dead:x ž\nkey iso z z\nkey z z !\nchain dead:x z -> ź"
+  expect places_of("ž", text, target_of("q iso z", 2, "")) == "shift+q shift+z"
+}
+
 test "a capital goes above its small letter" {
   text = "key a a A\nkey s s S\nkey d d D à À\nkey f f F ä Ä"
   expect places_of("àÀäÄ", text, target_of("a s d f", 1, "altgr altgr+shift"))
