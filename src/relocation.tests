@@ -1,3 +1,4 @@
+import random
 import ./helpers { layout_of, press, target_of }
 import ./notation
 import ./target { Target }
@@ -116,4 +117,32 @@ test "a dead key also makes room for unlisted characters, but not with a listed 
   target = target_of("a s 1", 2, "")
   expect places_of("äß", text, target) == "shift+1 a, shift+1 s"
   expect places_of("äß", "{text}\nrequire ä", target) == "shift+1, lost"
+}
+
+test "a letter goes on a key that it resembles if any has room, in any order of lines" (seed: u32) {
+  var rng = random.new(seed), lines = List<Text>(), roomy = Set<Char>()
+  keys = "k0 k1 k2 k3 k4 k5 k6 k7"
+  for key in keys.words() {
+    letter = "aezq".char_list()[rng.below(4)]
+    cells = ["{letter} !", "! {letter}"][rng.below(2)]
+    is_full = rng.below(3) == 0
+    lines.push("key {key} {cells} {if is_full { "?" } else { "" }}")
+    if not is_full { roomy.add(letter) }
+  }
+
+  // The snowman resembles nothing, and chooses first. Only ž has an old key that the target has.
+  lines.extend(["key k{rng.below(8)} -- -- -- ž", "key gone ☃ -- á é", "prefer ☃"])
+  rng.shuffle(edit lines)
+  layout = layout_of("layers plain shift altgr fn\n{lines.join("\n")}")
+  target = target_of(keys, 1)
+  var draft = Draft(layout.keymap, target)
+  relocate(edit draft, layout.preferred)
+  if draft.free_strokes().is_empty() { return }
+
+  places = draft.reduced.sequences()
+  for (moved, letter) in [('á', 'a'), ('é', 'e'), ('ž', 'z')] {
+    key = places[moved][0].key
+    is_beside = press("{key} shift+{key}").any(stroke => layout.keymap.typed([stroke]) == letter)
+    expect is_beside == roomy.has(letter)
+  }
 }
