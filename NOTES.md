@@ -44,6 +44,7 @@ They all hold for a layout with its pins and its compose key. In 1, 3 and 17, wh
 - If places are too few for the listed characters, for ASCII or for the rest, the source's dead keys get free strokes just before that group chooses, to open more pairs.
 - A character that isn't required can take a stroke ahead of the listed ones, if the search for room brings back a required character's chain that needs it.
 - That search gives up after two million steps. The refusal then says "gave up", and not "no place is left". Both name the required characters that the first attempt left out, with no pins. A target with a compose key gives neither reason, even for a layout with no compose sequence.
+- If a lookalike is on several keys with room, the one where it needs fewest modifiers is chosen, and then the one whose line came first. If none has room, "nearby" is measured from the first in that order.
 - A small letter avoids shifted layers, and a character that can't have a key that it resembles avoids those that others are waiting for.
 - A rescued character with no line ends its sequence in the closest lookalike that it can, and doubles that if it can, as in `menu a a`. Those that can't have a lookalike take what the others leave, beginning with the characters that need fewest modifiers.
 - A layout that uses none of its compose sequences gets no compose key.

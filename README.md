@@ -56,7 +56,7 @@ Plain and shifted letters and digits never move, so one that's on a key that the
 [Pins](#pins) are placed first. After that, only a character with no sequence that fits and no honored pin is given a place. The required ones choose first and then the preferred, in the order listed. Next come two groups of unlisted characters: ASCII, and then the rest. In a group, one that had no stroke goes early if moving dead keys gets its own chain back. The others wait their turn: easier to type in the source first, and then the lower code point. In its turn, each takes the first of these that it can:
 
 1. Its own chain, with the dead keys moved to free strokes. A character that had a stroke of its own tries step 2 first.
-2. A free stroke: on the key of a character that it resembles (`ø` on O, `€` on E, `Ä` with `ä`), on its old key, or else nearby.
+2. A free stroke: on any key of a character that it resembles (`ø` on O, `€` on E, `Ä` with `ä`), on its old key, or else nearby.
 3. An unused pair of a dead key and one more stroke, chosen by resemblance too.
 
 A free stroke is an empty one of the target's, on a key that the source uses, other than the space bar. If the source uses a key named `space`, that alone is its space bar, whatever it types. Otherwise it's each key whose plain stroke types a space.

@@ -12,8 +12,12 @@ pub data Wish {
   is_small_letter: Bool = false,
 }
 
+// Lists every key that has each character in turn, starting with where it's easiest to type.
 fn keys_of(draft: Draft, characters: [Char]) -> List<Text> {
-  characters.filter_map(character => draft.reduced.stroke_for(:character(character))?.key)
+  characters.flat_map(character => {
+    strokes = draft.reduced.keys.filter((_, symbol) => symbol == Symbol.character(character)).keys()
+    strokes.sorted_by(stroke => stroke.layer.size).map(stroke => stroke.key)
+  })
 }
 
 fn wish_of_character(
@@ -67,6 +71,14 @@ fn Wish.distance(self, draft: Draft, key: Str) -> Int {
   0
 }
 
+// A character waits for its closest lookalike's first key with room. If it has no lookalike on a
+// key, it waits for its old key.
+fn awaited_key(draft: Draft, homeless: Homeless, open_keys: Set<Text>) -> Text? {
+  closest = homeless.lookalikes.first_where(each => draft.reduced.has_symbol(:character(each)))
+    else return homeless.sequence[0].key
+  keys_of(draft, [closest]).first_where(key => open_keys.has(key))
+}
+
 // `later` holds the characters that are still waiting, whose keys are left for them if possible.
 pub fn best_stroke(draft: Draft, wish: Wish, later: [Homeless]) -> Stroke? {
   claim if result is some(found) { draft.is_free(found) }
@@ -77,7 +89,10 @@ pub fn best_stroke(draft: Draft, wish: Wish, later: [Homeless]) -> Stroke? {
   free = draft.free_strokes()
   rivals = later.first_items(free.size)
   var demand = Map<Text, Int>()  // It's higher for a key that's wanted sooner.
-  for turn, rival in reverse rivals { demand[wish_of(draft, rival).keys[0]] = rivals.size - turn }
+  open_keys = Set.of(free.map(stroke => stroke.key))
+  for turn, rival in reverse rivals {
+    if awaited_key(draft, rival, open_keys) is some(key) { demand[key] = rivals.size - turn }
+  }
 
   free.min_by(stroke => {
     takes_a_capitals_place = wish.is_small_letter and stroke.has_shift()
