@@ -278,6 +278,12 @@ pub fn resolve(files: Map<Text, LayoutFile>, name: Str) -> Layout {
     }
   }
 
+  // It prefers only what it can type, so no work on that list grows with the width of a range.
+  claim if succeeds {
+    result.preferred.all_distinct(character => character)
+      and every character in result.preferred { result.keymap.has_character(character) }
+  }
+
   names = lineage(files, name)
   keys = combine(files, names, key_lines(files, names))
   chains = combine(files, names, chain_lines(files, names))
