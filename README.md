@@ -45,7 +45,7 @@ For each symbol in turn, that gives all of its strokes in the source, sorted as 
 | `compose s s -> ß` | Choose a sequence for the target's [compose key](#a-compose-key). `-> none` removes an inherited one. |
 | `pin altgr+e -> ę` | [Pin](#pins) a character to a stroke of the reduced layout. `-> none` removes an inherited pin. |
 | `require a..z ä €` | Refuse the layout unless these can be typed. |
-| `prefer « »` | Place these next after the required ones. |
+| `prefer « »` | Place these next after the required ones. A range may be as wide as you like, since only what the layout types counts. |
 | `# …` | A comment, which takes a whole line. |
 
 Write a character as itself, as `U+00E9`, or as `space`. You choose the names of keys, modifiers and dead keys, from `a`-`z`, `0`-`9` and `_`. A reduced layout has only `layers`, `key` and `chain` lines.
@@ -173,8 +173,9 @@ That a chain with more than 100 ways gets no second line is only tested, and so 
 - A file's own line decides a stroke, a chain, a compose line or a pin. If it has none, it follows the last parent that has one, passing over a line from an ancestor that an earlier parent shares.
 - A chain with a symbol that's on no key is left out.
 - A character is required just if one of those files requires it.
+- The preferred list has only characters that the source can type, each once.
 
-Which characters are preferred, the order of both lists, and which uses of `inherit` are mistakes are only tested, against a model.
+Which of those are preferred, the order of both lists, and which uses of `inherit` are mistakes are only tested, against a model. That a wide preferred range adds little time is tested by a script.
 
 **The output folder.** It's proved that:
 - Before any file is replaced or removed, each layout and changes.txt there has been seen to begin with the program's comment.

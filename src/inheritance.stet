@@ -1,6 +1,6 @@
 // Combines a layout file with its ancestors.
 import ./keymap { Keymap, Stroke, Symbol }
-import ./layout_file { LayoutFile }
+import ./layout_file { LayoutFile, Range }
 import ./notation { chain_text, mistake }
 import ./precedence { has_parents_first, is_lineage }
 
@@ -8,7 +8,7 @@ import ./precedence { has_parents_first, is_lineage }
 pub data Layout {
   keymap: Keymap,
   required: List<Char>,
-  preferred: List<Char>,
+  preferred: List<Char>,                 // Only those that the source can type.
   compose_lines: Map<List<Char>, Char>,  // These are for the target. The source doesn't type them.
   pins: Map<Stroke, Char>,               // So are these.
 }
@@ -226,6 +226,24 @@ fn pin_lines(files: Map<Text, LayoutFile>, names: [Text]) -> Map<Text, Map<Strok
   Map.of(names, name => (name, files[name].pins))
 }
 
+// Lists the characters of each range in turn that can be typed, without going through the others.
+fn typable_in(ranges: [Range], keymap: Keymap) -> List<Char> {
+  claim result.all_distinct(character => character)
+  claim every character in result { keymap.has_character(character) }
+
+  if ranges.is_empty() { return [] }
+
+  typable = keymap.sequences().keys().sorted()
+  var found = Set<Char>()
+  for range in ranges {
+    start = typable.partition_point(character => character < range.first)
+    end = typable.partition_point(character => character <= range.last)
+    found.extend(typable[start..end])
+  }
+
+  found.keys()
+}
+
 pub fn resolve(files: Map<Text, LayoutFile>, name: Str) -> Layout {
   require files.has(name)
 
@@ -288,7 +306,7 @@ pub fn resolve(files: Map<Text, LayoutFile>, name: Str) -> Layout {
   keys = combine(files, names, key_lines(files, names))
   chains = combine(files, names, chain_lines(files, names))
 
-  var required = Set<Char>(), preferred = Set<Char>()
+  var required = Set<Char>(), preferred = List<Range>()
   for at, ancestor in reverse names {
     invariant every character: Char {
       required.has(character) == any done in names[at..] { files[done].required.has(character) }
@@ -298,10 +316,11 @@ pub fn resolve(files: Map<Text, LayoutFile>, name: Str) -> Layout {
     preferred.extend(files[ancestor].preferred)
   }
 
+  keymap = unambiguous_keymap(keys, chains)
   Layout {
-    keymap: unambiguous_keymap(keys, chains),
+    preferred: typable_in(preferred, keymap),
+    keymap,
     required: required.keys(),
-    preferred: preferred.keys(),
     compose_lines: combine(files, names, compose_lines(files, names)),
     pins: combine(files, names, pin_lines(files, names)),
   }

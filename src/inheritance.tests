@@ -36,9 +36,16 @@ test "a parent doesn't pass on what it overrode, even if an earlier parent share
 test "lists add up, with the layout's own first" {
   layout = resolve_first([
     ("child", "inherit base\nrequire c b\nprefer y"),
-    ("base", "require a b\nprefer x"),
+    ("base", "key x x y\nrequire a b\nprefer x"),
   ])
   expect layout.required == ['c', 'b', 'a'] and layout.preferred == ['y', 'x']
+}
+
+test "a preferred range may span the surrogates, and reach the last character" {
+  layout = resolve_first([
+    ("sample", "key a U+10FFFF U+E000\nkey b U+D7FF a\nprefer U+D7FF..U+E000 U+0..U+10FFFF"),
+  ])
+  expect layout.preferred == ['\u{d7ff}', '\u{e000}', 'a', '\u{10ffff}']
 }
 
 test "compose lines are inherited, overridden and removed, but the source doesn't type them" {
@@ -94,6 +101,8 @@ const slots: List<Text> = [
   "chain dead:x dead:x a ->",
 ]
 
+const sample_lists: List<Text> = ["", "p", "b a", "2 b 2", "1", "b..q 1..2", "0..a", "2..2 1..b"]
+
 // A file is named for its position in the family, and each entry's value completes a slot's line.
 data Sketch { parents: List<Int>, entries: Map<Text, Text>, required: Text, preferred: Text }
 
@@ -112,7 +121,7 @@ fn draw_family(seed: u32) -> List<Sketch> {
       if rng.below(2) == 0 { entries[slot] = values.words().list()[rng.below(4)] }
     }
 
-    lists = List.filled_by(2, _ => ["", "p", "q p", "r q r", "s"][rng.below(5)])
+    lists = List.filled_by(2, _ => sample_lists[rng.below(sample_lists.size)])
     Sketch { parents, entries, required: lists[0], preferred: lists[1] }
   })
 }
@@ -210,12 +219,16 @@ test "inheritance agrees with a model" (seed: u32) {
     chains = layout.keymap.chains.map((chain, made) => ("chain {chain_text(chain)} ->", "{made}"))
     expect Map.of_pairs(keys + chains) == entries
     expect layout.required == first_mentions(strongest_first.map(sketch => sketch.required))
-    expect layout.preferred == first_mentions(strongest_first.map(sketch => sketch.preferred))
+    preferred = first_mentions(strongest_first.map(sketch => sketch.preferred))
+    expect layout.preferred == preferred.filter(character => entries.values().has("{character}"))
   }
 }
 
 fn first_mentions(lists: [Text]) -> List<Char> {
   var found = List<Char>()
-  for character in lists.join("").replace(" ", "").chars { found.push_unique(character) }
+  for word in lists.join(" ").words() {
+    for code in word.bytes[0]..=word.bytes[word.size - 1] { found.push_unique(Char(code)) }
+  }
+
   found
 }

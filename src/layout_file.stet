@@ -11,6 +11,8 @@ pub fn name_of(file_name: Str) -> Str? {
   if file_name.starts_with(".") { none } else { file_name.strip_suffix(suffix) }
 }
 
+pub data Range { first: Char, last: Char } where first <= last
+
 // A stroke, a chain, a compose line or a pin that maps to none takes away an inherited one.
 pub data LayoutFile {
   parents: List<Text> = [],
@@ -20,7 +22,7 @@ pub data LayoutFile {
   compose_lines: Map<List<Char>, Char?> = Map(),
   pins: Map<Stroke, Char?> = Map(),
   required: List<Char> = [],
-  preferred: List<Char> = [],
+  preferred: List<Range> = [],  // These may be far wider than what any layout types.
 }
 
 fn LayoutFile.read_key(edit self, words: [Str], layers: [Layer]) {
@@ -89,19 +91,21 @@ fn LayoutFile.read_pin(edit self, words: [Str]) {
   @pins[stroke] = character
 }
 
-// Each word is a character, or a range such as a..z.
-fn parse_characters(words: [Str]) -> List<Char> {
+// The word is a character, or a range such as a..z.
+fn parse_range(word: Str) -> Range {
+  (start, end) = word.cut_text("..")
+  if start.is_empty() or end == "" { fail mistake("the range {word} needs both of its ends") }
+  first = notation.parse_character(start)
+  last = notation.parse_character(end else start)
+  if last < first { fail mistake("the range {word} runs backward") }
+  Range { first, last }
+}
+
+fn Range.characters(self) -> List<Char> {
   var characters = List<Char>()
-  for word in words {
-    (start, end) = word.cut_text("..")
-    if start.is_empty() or end == "" { fail mistake("the range {word} needs both of its ends") }
-    first = notation.parse_character(start)
-    last = notation.parse_character(end else start)
-    if last < first { fail mistake("the range {word} runs backward") }
-    for code in Int(first)..=Int(last) {
-      // A range may span the surrogates, which aren't characters.
-      if Char.of(u32(code)) is some(character) { characters.push(character) }
-    }
+  for code in Int(@first)..=Int(@last) {
+    // A range may span the surrogates, which aren't characters.
+    if Char.of(u32(code)) is some(character) { characters.push(character) }
   }
 
   characters
@@ -122,8 +126,8 @@ pub fn parse(text: Str) -> LayoutFile {
       "chain" => file.read_chain(words)
       "compose" => file.read_compose(words)
       "pin" => file.read_pin(words)
-      "require" => file.required.append(parse_characters(words))
-      "prefer" => file.preferred.append(parse_characters(words))
+      "require" => for word in words { file.required.append(parse_range(word).characters()) }
+      "prefer" => file.preferred.append(words.map(parse_range))
       else => fail mistake("a line can't begin with '{keyword}'")
     }
   })

@@ -14,7 +14,8 @@ test "chains, parents and lists" {
   expect file.is_partial and file.parents == ["a", "b"]
   expect file.chains.map((chain, _) => notation.chain_text(chain)) == ["dead:x e"]
   expect file.chains.value_at(0) == 'é'
-  expect file.required == "abc. ".char_list() and file.preferred == ['€']
+  expect file.required == "abc. ".char_list()
+    and file.preferred == [Range { first: '€', last: '€' }]
 }
 
 expect parse("require U+D7FF..U+E000").required == ['\u{d7ff}', '\u{e000}']
