@@ -198,6 +198,8 @@ fn place_tier(edit draft: Draft, edit waiting: List<Homeless>, tier: Tier) -> Bo
   count = waiting.count(homeless => homeless.tier == tier)
   for turn in 0..count {
     invariant draft.extends(old draft) and draft.reduced.includes(started)
+
+    // Those that have had their turn can be typed, so they can leave the queue.
     invariant every placed in waiting[..turn] { draft.reduced.has_character(placed.character) }
 
     spec earlier = draft.reduced
@@ -205,7 +207,6 @@ fn place_tier(edit draft: Draft, edit waiting: List<Homeless>, tier: Tier) -> Bo
     proof keymap.keeps_characters(earlier, draft.reduced)
   }
 
-  proof keymap.keeps_characters(started, draft.reduced)
   waiting.remove_range(0, count)
   true
 }
