@@ -117,6 +117,13 @@ test "a pin too many is skipped, even if the layout would be refused without the
   expect ported("{helped}pin l5+a -> á", target) == ported(helped, target)
 }
 
+test "if two pins have to go to leave room with a compose key, they're the last two" {
+  text = "key a a A à á â ã ä\nkey z -- -- å\nrequire à..å"
+  target = Target { ..target_of("a", 2, "l3 l4 l5"), compose_key: "menu" }
+  expect ported("{text}\npin l3+a -> a\npin l4+a -> A\npin l5+a -> A", target)[0]
+    == "key a a A à A á"
+}
+
 // The long chains need α and β pinned. There are `more` characters, to fill the compose key.
 fn with_long_chains(more: Int) -> (Layout, Target) {
   own = "αβγδεζ".char_list().map(each => Int(each)) + List.filled_by(more, at => 0x4e00 + at)
