@@ -20,7 +20,7 @@
 13. A compose key only adds. A layout that's written without it is written with it, and each sequence that it had without it types the same.
 14. No character is lost while a compose sequence is unused, or is spent on a character that can be typed another way.
 15. Each pin of a written layout either types its character or is listed as skipped, never both.
-16. An unlisted character that had its own stroke is never lost while another unlisted one of its group, which had none, is given a new place, unless that's its own chain, a pin or a compose line of mine.
+16. An unlisted character that had its own stroke is never lost while another unlisted one of its group (ASCII, or the rest), which had none, is given a new place, unless that's its own chain, a pin or a compose line of mine.
 17. No stroke is added on my space bar, and any other key that I use offers its empty strokes.
 18. With a compose key, a layout that's written with all its pins honored is never refused because I add a pin on another stroke.
 

@@ -1,5 +1,7 @@
 # Reviews
 
+The three bugs below have since been fixed. The owner has had stray accents and wide ranges fixed too, and settled the other questions as built.
+
 ## 2027-01-08, after pins were added (0aa5a93)
 I found one bug. I've seen it only with a nearly full compose key.
 
