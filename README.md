@@ -84,7 +84,7 @@ In that last case, pins are taken by code point and then by stroke as text, and 
 
 For such a layout, all the pins stay if together they leave room. If they don't, but all except one do, only that one gives way. If several could be that one, it's the last in that order. Pins that are skipped for other reasons don't count.
 
-That's the limit: pins aren't tried in every combination. If two or more have to go, they're taken in order as above, several at once where there's room for them together. So more may give way than had to. If no room is found that way, the layout is refused as it would be with no pins, though some choice of pins might have left room. [NOTES.md](NOTES.md) has a last resort, for pins that are honored only by chance.
+If two or more have to go, they're taken in order as above, several at once where there's room for them together. So more may give way than had to. If no room is found that way, the layout is refused as it would be with no pins, though some choice of pins might have left room. Rule 18 in [NOTES.md](NOTES.md) gives the reason, and a last resort that's tried first.
 
 changes.txt lists a written layout's skipped pins after its other lines, in that same order, and the summary ends with their count if there are any. An honored pin gets no line of its own.
 
@@ -155,7 +155,7 @@ Which characters are rescued, which lines are honored, which sequence each chara
 
 Otherwise, which of those pins are kept is only tested: against models, or by examples if a compose key makes the room and two or more have to go. These are only tested too:
 - A layout is ported as if it didn't have its skipped pins.
-- With a compose key, one more pin doesn't refuse a layout whose pins were all honored. That could still fail if two were honored only by chance.
+- With a compose key, one more pin doesn't refuse a layout whose pins were all honored, within the limit that rule 18 in [NOTES.md](NOTES.md) gives.
 - A pinned character isn't also moved or rescued.
 - The skipped pins are listed in order, and counted.
 
