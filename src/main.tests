@@ -11,21 +11,32 @@ import ./samples { all_sequences, generate, generate_with_compose, generate_with
 const marker = "# Written by fewer-layers. Its next run replaces or removes this file.\n"
 const german = "inherit base\nlayers fn meta\nkey a ä ☃\nrequire ä"
 
-fn with_tool(scene: fn()) {
-  scenarios.run(
-    main,
-    autostart: false,
-    files: [
-      ("target", "layers plain shift altgr\nstrokes 1\nrow a"),
-      ("tiny", "layers plain shift\nstrokes 1\nrow a"),
-      ("in/base.layout", "partial\nkey a a A"),
-      ("in/de.layout", german),
-      ("in/us.layout", "inherit base"),
-      ("in/.#us.layout", "an editor's lock"),
-      ("in/README", "not a layout"),
-    ],
-    scene,
-  )
+// The files that a test starts with.
+data Input {
+  target: Text,                          // The text of the file `target`.
+  layouts: List<(Text, Text)>,           // The name and text of each layout in the folder `in`.
+  other_files: List<(Text, Text)> = [],  // Each is a path and its text.
+}
+
+// Both layouts are written for `target`, but de is refused for `tiny`.
+const de_and_us = Input {
+  target: "layers plain shift altgr\nstrokes 1\nrow a",
+  layouts: [("base", "partial\nkey a a A"), ("de", german), ("us", "inherit base")],
+  other_files: [
+    ("tiny", "layers plain shift\nstrokes 1\nrow a"),
+    ("in/.#us.layout", "an editor's lock"),
+    ("in/README", "not a layout"),
+  ],
+}
+
+// Runs `scene` on a simulated machine that has these files and the real main.
+fn with_input(input: Input, scene: fn()) {
+  scenarios.run(main, autostart: false, () => {
+    write_file("target", input.target)
+    for (name, text) in input.layouts { write_file("in/{name}.layout", text) }
+    for (path, text) in input.other_files { write_file(path, text) }
+    scene()
+  })
 }
 
 fn mistake(message: Str) -> CommandResult {
@@ -33,7 +44,7 @@ fn mistake(message: Str) -> CommandResult {
 }
 
 test "writes each layout that isn't partial, and the list of changes" with scenarios {
-  with_tool(() => {
+  with_input(de_and_us, () => {
     de = "de: 1 sequence changed, 1 character lost\n"
     us = "us: 0 sequences changed, 0 characters lost\n"
     expect run_command("target in out") == CommandResult { stdout: de + us }
@@ -46,7 +57,7 @@ test "writes each layout that isn't partial, and the list of changes" with scena
 }
 
 test "a refused layout loses its old copy, and the others are still written" with scenarios {
-  with_tool(() => {
+  with_input(de_and_us, () => {
     expect run_command("target in out").exit_code == 0
     de = "de: refused: no place is left for these required characters: ä\n"
     us = "us: 0 sequences changed, 0 characters lost\n"
@@ -58,7 +69,7 @@ test "a refused layout loses its old copy, and the others are still written" wit
 }
 
 test "a refusal names the letter that can't stay, or what the source can't type" with scenarios {
-  with_tool(() => {
+  with_input(de_and_us, () => {
     write_file("in/de.layout", "inherit base\nkey iso < Ü")
     write_file("in/us.layout", "inherit base\nrequire a b space")
     de = "de: refused: Ü may not move, and the target lacks its key iso\n"
@@ -69,11 +80,16 @@ test "a refusal names the letter that can't stay, or what the source can't type"
 }
 
 test "a spare letter or digit is dropped, and listed as a change" with scenarios {
-  scenarios.run(main, autostart: false, () => {
-    write_file("target", "layers plain shift altgr\nstrokes 2\nrow 1 a b\n")
-    write_file("in/colemak.layout", "key iso z Z\nkey b z Z\n")
-    write_file("in/fr.layout", "key kp1 1\nkey 1 & 1\n")
-    write_file("in/us.layout", "key 1 1 !\nkey kp1 1\n")
+  input = Input {
+    target: "layers plain shift altgr\nstrokes 2\nrow 1 a b\n",
+    layouts: [
+      ("colemak", "key iso z Z\nkey b z Z\n"),
+      ("fr", "key kp1 1\nkey 1 & 1\n"),
+      ("us", "key 1 1 !\nkey kp1 1\n"),
+    ],
+  }
+
+  with_input(input, () => {
     colemak = "colemak: 2 sequences changed, 0 characters lost\n"
     fr = "fr: 1 sequence changed, 0 characters lost\n"
     us = "us: 1 sequence changed, 0 characters lost\n"
@@ -88,7 +104,7 @@ test "a spare letter or digit is dropped, and listed as a change" with scenarios
 test "a layout that would type nothing is refused, and loses its old copy" with scenarios {
   text = each("", "key a dead:x", "key k1 ! ?", "inherit base\nkey a none none")
   strokes = each(1, 2)
-  with_tool(() => {
+  with_input(de_and_us, () => {
     expect run_command("target in out").exit_code == 0
     write_file("target", "layers plain shift altgr\nstrokes {strokes}\nrow a b\n")
     write_file("in/de.layout", text)
@@ -102,9 +118,12 @@ test "a layout that would type nothing is refused, and loses its old copy" with 
 }
 
 test "a chain that can be typed in millions of ways gets one line" with scenarios {
-  scenarios.run(main, autostart: false, () => {
-    write_file("target", "layers plain shift altgr\nstrokes 2\nrow 1 a b\n")
-    write_file("in/x.layout", "key a a A\nkey b dead:x dead:x\nchain {"dead:x ".repeat(24)}a -> ä")
+  input = Input {
+    target: "layers plain shift altgr\nstrokes 2\nrow 1 a b\n",
+    layouts: [("x", "key a a A\nkey b dead:x dead:x\nchain {"dead:x ".repeat(24)}a -> ä")],
+  }
+
+  with_input(input, () => {
     summary = "x: 1 sequence changed, 0 characters lost\n"
     expect run_command("target in out") == CommandResult { stdout: summary }
     expect read_file("out/changes.txt")
@@ -115,13 +134,6 @@ test "a chain that can be typed in millions of ways gets one line" with scenario
 const many_layers = "layers plain shift altgr altgr+shift fn fn+shift fn+altgr"
 const polish = "{many_layers}\nkey a a A ą Ą\nkey e e E ę Ę\nkey l l L ł Ł\nrequire ą Ą ę Ę ł Ł"
 
-// Ports layouts, each a name and its text, to a target with these lines, plain and shift.
-fn port_to(target_lines: Str, layouts: [(Text, Text)], more_layers: Str = "") -> CommandResult {
-  write_file("target", "layers plain shift {more_layers}\n{target_lines}")
-  for (name, text) in layouts { write_file("in/{name}.layout", text) }
-  run_command("target in out")
-}
-
 const stray_accent = """
   layers plain shift fn meta hyper
   key a a dead:x € dead:y €
@@ -129,10 +141,14 @@ const stray_accent = """
   """
 
 test "an accent whose dead key is dropped doesn't cost a character from a key" with scenarios {
-  scenarios.run(main, autostart: false, () => {
+  input = Input {
+    target: "layers plain shift\nstrokes 2\nrow a",
+    layouts: [("x", "{stray_accent}\nchain dead:y a -> ǎ")],
+  }
+
+  with_input(input, () => {
     summary = "x: 3 sequences changed, 1 character lost\n"
-    expect port_to("strokes 2\nrow a", [("x", "{stray_accent}\nchain dead:y a -> ǎ")])
-      == CommandResult { stdout: summary }
+    expect run_command("target in out") == CommandResult { stdout: summary }
     rows = """
       changed  €       fn+a      -> shift+a shift+a
       changed  €       hyper+a   -> shift+a shift+a
@@ -144,14 +160,18 @@ test "an accent whose dead key is dropped doesn't cost a character from a key" w
 }
 
 test "an accent goes first if it's ASCII, is listed or gets its own chain back" with scenarios {
-  scenarios.run(main, autostart: false, () => {
-    moves = "layers plain shift fn meta hyper super\nkey a a -- € dead:y € £"
-    ported = port_to("strokes 2\nrow a", [
+  moves = "layers plain shift fn meta hyper super\nkey a a -- € dead:y € £"
+  input = Input {
+    target: "layers plain shift\nstrokes 2\nrow a",
+    layouts: [
       ("ascii", "{stray_accent}\nchain dead:y a -> ^"),
       ("likes", "{stray_accent}\nchain dead:y a -> ǎ\nprefer ǎ"),
       ("moves", "{moves}\nchain dead:y a -> ǎ"),
-    ])
-    expect ported == CommandResult {
+    ],
+  }
+
+  with_input(input, () => {
+    expect run_command("target in out") == CommandResult {
       stdout: "ascii: 2 sequences changed, 1 character lost\n"
         + "likes: 2 sequences changed, 1 character lost\n"
         + "moves: 3 sequences changed, 1 character lost\n",
@@ -160,11 +180,15 @@ test "an accent goes first if it's ASCII, is listed or gets its own chain back" 
 }
 
 test "a compose key rescues characters, and every summary counts them" with scenarios {
-  scenarios.run(main, autostart: false, () => {
+  input = Input {
+    target: "layers plain shift\nstrokes 2\nrow a e l\ncompose menu",
+    layouts: [("pl", polish), ("us", "key a a A")],
+  }
+
+  with_input(input, () => {
     pl = "pl: 6 sequences changed, 0 characters lost, 6 only by compose\n"
     us = "us: 0 sequences changed, 0 characters lost, 0 only by compose\n"
-    expect port_to("strokes 2\nrow a e l\ncompose menu", [("pl", polish), ("us", "key a a A")])
-      == CommandResult { stdout: pl + us }
+    expect run_command("target in out") == CommandResult { stdout: pl + us }
     rows = """
       changed  Ą  altgr+shift+a  -> menu shift+a
       changed  ą  altgr+a        -> menu a
@@ -179,13 +203,17 @@ test "a compose key rescues characters, and every summary counts them" with scen
 }
 
 test "too few compose sequences go by priority, or refuse the layout" with scenarios {
-  scenarios.run(main, autostart: false, () => {
-    ported = port_to("strokes 2\nrow a\ncompose menu", [
+  input = Input {
+    target: "layers plain shift\nstrokes 2\nrow a\ncompose menu",
+    layouts: [
       ("base", "{many_layers}\nkey a a A ä Ä @ ä"),
       ("likes", "inherit base\nprefer ä"),
       ("needs", "inherit base\nrequire ä Ä @"),
-    ])
-    expect ported == CommandResult {
+    ],
+  }
+
+  with_input(input, () => {
+    expect run_command("target in out") == CommandResult {
       exit_code: 1,
       stdout: "base: 2 sequences changed, 1 character lost, 2 only by compose\n"
         + "likes: 3 sequences changed, 1 character lost, 2 only by compose\n",
@@ -195,12 +223,16 @@ test "too few compose sequences go by priority, or refuse the layout" with scena
 }
 
 test "with more strokes, a compose sequence is any two characters, even spaces" with scenarios {
-  scenarios.run(main, autostart: false, () => {
-    ported = port_to("strokes 4\nrow a space\ncompose menu", [
+  input = Input {
+    target: "layers plain shift\nstrokes 4\nrow a space\ncompose menu",
+    layouts: [
       ("four", "{many_layers}\nkey a a A ä Ä å Å æ"),
       ("nine", "inherit four\nkey space space space"),
-    ])
-    expect ported == CommandResult {
+    ],
+  }
+
+  with_input(input, () => {
+    expect run_command("target in out") == CommandResult {
       stdout: "four: 4 sequences changed, 1 character lost, 4 only by compose\n"
         + "nine: 5 sequences changed, 0 characters lost, 5 only by compose\n",
     }
@@ -208,14 +240,18 @@ test "with more strokes, a compose sequence is any two characters, even spaces" 
 }
 
 test "a shared table gives way to the rescued, and adds no character" with scenarios {
-  scenarios.run(main, autostart: false, () => {
-    lines = ["s -> ß", "s s -> ß", "s S -> ß", "S s -> S", "S S -> ☃"]
-    ported = port_to("strokes 3\nrow s\ncompose menu", [
+  lines = ["s -> ß", "s s -> ß", "s S -> ß", "S s -> S", "S S -> ☃"]
+  input = Input {
+    target: "layers plain shift\nstrokes 3\nrow s\ncompose menu",
+    layouts: [
       ("table", "partial\ncompose {lines.join("\ncompose ")}"),
       ("de", "inherit table\n{many_layers}\nkey s s S ß ẞ §\nrequire ß ẞ §"),
       ("snow", "inherit table\nkey s s S\nrequire ☃"),
-    ])
-    expect ported == CommandResult {
+    ],
+  }
+
+  with_input(input, () => {
+    expect run_command("target in out") == CommandResult {
       exit_code: 1,
       stdout: "de: 3 sequences changed, 0 characters lost, 3 only by compose\n",
       stderr: "snow: refused: the source can't type these required characters: ☃\n",
@@ -224,21 +260,27 @@ test "a shared table gives way to the rescued, and adds no character" with scena
 }
 
 test "a source's own dead:compose isn't counted as the compose key" with scenarios {
-  scenarios.run(main, autostart: false, () => {
-    own = "{many_layers}\nkey a a A ä Ä å Å æ\nkey b b dead:compose\nchain dead:compose a -> á"
-    expect port_to("strokes 2\nrow a b\ncompose menu", [("own", own)]) == CommandResult {
+  own = "{many_layers}\nkey a a A ä Ä å Å æ\nkey b b dead:compose\nchain dead:compose a -> á"
+  input = Input {
+    target: "layers plain shift\nstrokes 2\nrow a b\ncompose menu",
+    layouts: [("own", own)],
+  }
+
+  with_input(input, () => {
+    expect run_command("target in out") == CommandResult {
       stdout: "own: 5 sequences changed, 0 characters lost, 2 only by compose\n",
     }
   })
 }
 
 test "what a source has on the compose key is on a missing key" with scenarios {
-  scenarios.run(main, autostart: false, () => {
-    ported = port_to("strokes 2\nrow a comma\ncompose iso", [
-      ("de", "key a a A\nkey comma , ;\nkey iso < >"),
-      ("hu", "key a a A\nkey iso í Í"),
-    ])
-    expect ported == CommandResult {
+  input = Input {
+    target: "layers plain shift\nstrokes 2\nrow a comma\ncompose iso",
+    layouts: [("de", "key a a A\nkey comma , ;\nkey iso < >"), ("hu", "key a a A\nkey iso í Í")],
+  }
+
+  with_input(input, () => {
+    expect run_command("target in out") == CommandResult {
       exit_code: 1,
       stdout: "de: 2 sequences changed, 0 characters lost, 2 only by compose\n",
       stderr: "hu: refused: í may not move, and the target lacks its key iso\n",
@@ -247,21 +289,30 @@ test "what a source has on the compose key is on a missing key" with scenarios {
 }
 
 test "a sequence that the compose key takes over is counted, but hasn't changed" with scenarios {
-  scenarios.run(main, autostart: false, () => {
-    own = "key a a A\nkey menu dead:compose\nchain dead:compose a -> ą"
+  own = "key a a A\nkey menu dead:compose\nchain dead:compose a -> ą"
+  input = Input {
+    target: "layers plain shift\nstrokes 2\nrow a\ncompose menu",
+    layouts: [("own", own)],
+  }
+
+  with_input(input, () => {
     summary = "own: 1 sequence changed, 0 characters lost, 1 only by compose\n"
-    expect port_to("strokes 2\nrow a\ncompose menu", [("own", own)]).stdout == summary
+    expect run_command("target in out").stdout == summary
     expect read_file("out/changes.txt") == "{marker}\n{summary}dropped  dead:compose  menu\n"
   })
 }
 
 test "compose lines do nothing if the target has no compose key" with scenarios {
-  scenarios.run(main, autostart: false, () => {
-    ported = port_to("strokes 2\nrow a e l", [
+  input = Input {
+    target: "layers plain shift\nstrokes 2\nrow a e l",
+    layouts: [
       ("pl", "{polish}\ncompose a -> ą"),
       ("some", "{many_layers}\nkey a a A ä\ncompose a -> ä"),
-    ])
-    expect ported == CommandResult {
+    ],
+  }
+
+  with_input(input, () => {
+    expect run_command("target in out") == CommandResult {
       exit_code: 1,
       stdout: "some: 0 sequences changed, 1 character lost\n",
       stderr: "pl: refused: no place is left for these required characters: ą Ą ę Ę ł Ł\n",
@@ -270,27 +321,35 @@ test "compose lines do nothing if the target has no compose key" with scenarios 
 }
 
 test "a compose key that's in a row stops the run" with scenarios {
-  scenarios.run(main, autostart: false, () => {
-    expect port_to("compose menu\nstrokes 2\nrow a menu", [("us", "key a a A")])
-      == mistake("target: the compose key menu is also in a row")
+  input = Input {
+    target: "layers plain shift\ncompose menu\nstrokes 2\nrow a menu",
+    layouts: [("us", "key a a A")],
+  }
+
+  with_input(input, () => {
+    expect run_command("target in out") == mistake("target: the compose key menu is also in a row")
   })
 }
 
 const euro = "layers plain shift fn meta hyper\nkey a a A ä € €\nprefer ä"
 
 test "a pin, its own or inherited, goes first and gets no line unless it's skipped" with scenarios {
-  scenarios.run(main, autostart: false, () => {
-    layouts: List<(Text, Text)> = [
+  input = Input {
+    target: "layers plain shift altgr\nstrokes 1\nrow a",
+    layouts: [
       ("base", "partial\n{euro}\npin altgr+a -> €"),
       ("v", "{euro}\npin altgr+a -> €"),
       ("w", euro),
       ("x", "inherit base"),
       ("y", "inherit base\npin altgr+a -> none"),
       ("z", "inherit base\npin altgr+a -> ß"),
-    ]
+    ],
+  }
+
+  with_input(input, () => {
     pinned = "2 sequences changed, 1 character lost"
     usual = "1 sequence changed, 1 character lost"
-    expect port_to("strokes 1\nrow a", layouts, "altgr") == CommandResult {
+    expect run_command("target in out") == CommandResult {
       stdout: "v: {pinned}\nw: {usual}\nx: {pinned}\ny: {usual}\nz: {usual}, 1 pin skipped\n",
     }
 
@@ -301,16 +360,19 @@ test "a pin, its own or inherited, goes first and gets no line unless it's skipp
 }
 
 test "skipped pins are listed last, by code point and then by stroke as text" with scenarios {
-  scenarios.run(main, autostart: false, () => {
-    pins = "pin fn+a -> ä\npin altgr+a -> €\npin altgr+space -> ä\npin altgr+b -> ä"
-    layouts: List<(Text, Text)> = [
+  pins = "pin fn+a -> ä\npin altgr+a -> €\npin altgr+space -> ä\npin altgr+b -> ä"
+  input = Input {
+    target: "layers plain shift altgr\nstrokes 1\nrow a b\nrow space",
+    layouts: [
       ("x", "layers plain shift fn\nkey a a A ä\nkey space space\n{pins}"),
       ("y", "{euro}\npin z -> b\npin shift+fn+a -> b\npin a -> U+301\npin c -> space"),
-    ]
+    ],
+  }
+
+  with_input(input, () => {
     x = "x: 1 sequence changed, 0 characters lost, 4 pins skipped\n"
     y = "y: 1 sequence changed, 1 character lost, 4 pins skipped\n"
-    expect port_to("strokes 1\nrow a b\nrow space", layouts, "altgr")
-      == CommandResult { stdout: x + y }
+    expect run_command("target in out") == CommandResult { stdout: x + y }
     x_rows = """
       changed  ä  fn+a         -> altgr+a
       skipped  ä  altgr+b
@@ -331,49 +393,62 @@ test "skipped pins are listed last, by code point and then by stroke as text" wi
 }
 
 test "a pin may repeat a character, or say what a stroke of the target's types" with scenarios {
-  scenarios.run(main, autostart: false, () => {
-    pins = "pin shift+2 -> @\npin altgr+2 -> @\npin shift+altgr+2 -> U+0040"
-    layouts: List<(Text, Text)> = [
+  pins = "pin shift+2 -> @\npin altgr+2 -> @\npin shift+altgr+2 -> U+0040"
+  input = Input {
+    target: "layers plain shift altgr altgr+shift\nstrokes 1\nrow 2 space",
+    layouts: [
       ("x", "layers plain shift fn\nkey 2 2 @ ²\n{pins}"),
       ("y", "inherit x\nkey space space\npin space -> space\npin fn+2 -> ²"),
-    ]
+    ],
+  }
+
+  with_input(input, () => {
     summary = "0 sequences changed, 1 character lost"
-    expect port_to("strokes 1\nrow 2 space", layouts, "altgr altgr+shift")
+    expect run_command("target in out")
       == CommandResult { stdout: "x: {summary}\ny: {summary}, 1 pin skipped\n" }
   })
 }
 
 test "a pinned character can follow the compose key, which can't be pinned" with scenarios {
-  scenarios.run(main, autostart: false, () => {
-    text = "layers plain shift fn meta hyper fn+shift meta+shift hyper+shift\n"
-      + "key a a A à á â ä € €\npin altgr+a -> €\npin menu -> ä"
-    expect port_to("strokes 2\nrow a\ncompose menu", [("x", text)], "altgr") == CommandResult {
+  text = "layers plain shift fn meta hyper fn+shift meta+shift hyper+shift\n"
+    + "key a a A à á â ä € €\npin altgr+a -> €\npin menu -> ä"
+  input = Input {
+    target: "layers plain shift altgr\nstrokes 2\nrow a\ncompose menu",
+    layouts: [("x", text)],
+  }
+
+  with_input(input, () => {
+    expect run_command("target in out") == CommandResult {
       stdout: "x: 5 sequences changed, 1 character lost, 3 only by compose, 1 pin skipped\n",
     }
   })
 }
 
 test "one pin too many for the compose key is the only one that's skipped" with scenarios {
-  scenarios.run(main, autostart: false, () => {
-    base = """
-      partial
-      key a a A
-      layers f1 f2 f3 f4 f5 f6 f7
-      key a dead:x dead:y dead:z @
-      key b à á â ã ä å æ
-      key c ç è é ê ë ì í
-      key d î ï ð ñ ò ó ô
-      """
-    layouts: List<(Text, Text)> = [
+  base = """
+    partial
+    key a a A
+    layers f1 f2 f3 f4 f5 f6 f7
+    key a dead:x dead:y dead:z @
+    key b à á â ã ä å æ
+    key c ç è é ê ë ì í
+    key d î ï ð ñ ò ó ô
+    """
+  input = Input {
+    target: "layers plain shift l3 l4 l5\nstrokes 3\nrow a\ncompose menu",
+    layouts: [
       ("base", base),
       ("first", "inherit base\nrequire à..ô\npin l3+a -> a\npin l4+a -> à\npin l5+a -> á"),
       ("last", "inherit base\nrequire à..ó\npin l3+a -> @\npin l4+a -> à\npin l5+a -> à"),
       ("three", "inherit two\npin l5+a -> á"),
       ("two", "inherit base\nrequire à..ô\npin l3+a -> à\npin l4+a -> á"),
-    ]
+    ],
+  }
+
+  with_input(input, () => {
     summary = "25 sequences changed, 0 characters lost, 15 only by compose"
     skips = "{summary}, 1 pin skipped"
-    expect port_to("strokes 3\nrow a\ncompose menu", layouts, "l3 l4 l5")
+    expect run_command("target in out")
       == CommandResult { stdout: "first: {skips}\nlast: {skips}\nthree: {skips}\ntwo: {summary}\n" }
 
     lines = (read_file("out/changes.txt") else panic("no changes were written")).lines()
@@ -386,51 +461,67 @@ test "one pin too many for the compose key is the only one that's skipped" with 
 const crowded_a = "layers plain shift altgr fn\nkey a a A @ €"
 
 test "the space bar is given no character or pin, whatever it types" with scenarios {
-  scenarios.run(main, autostart: false, () => {
-    layouts: List<(Text, Text)> = [
+  input = Input {
+    target: "layers plain shift altgr\nstrokes 2\nrow a\nrow space spc",
+    layouts: [
       ("kh", "{crowded_a}\nkey space U+200B space"),
       ("pinned", "inherit kh\npin altgr+space -> @"),
       ("spc", "{crowded_a}\nkey spc space"),
-    ]
+    ],
+  }
+
+  with_input(input, () => {
     summary = "0 sequences changed, 1 character lost"
-    expect port_to("strokes 2\nrow a\nrow space spc", layouts, "altgr") == CommandResult {
+    expect run_command("target in out") == CommandResult {
       stdout: "kh: {summary}\npinned: {summary}, 1 pin skipped\nspc: {summary}\n",
     }
   })
 }
 
 test "a key that types a space beside the space bar offers its strokes" with scenarios {
-  scenarios.run(main, autostart: false, () => {
-    text = "{crowded_a}\nkey grave space ~\nkey space space\nrequire €"
+  text = "{crowded_a}\nkey grave space ~\nkey space space\nrequire €"
+  input = Input {
+    target: "layers plain shift altgr\nstrokes 2\nrow a grave\nrow space",
+    layouts: [("x", text)],
+  }
+
+  with_input(input, () => {
     summary = "x: 1 sequence changed, 0 characters lost\n"
-    expect port_to("strokes 2\nrow a grave\nrow space", [("x", text)], "altgr")
-      == CommandResult { stdout: summary }
+    expect run_command("target in out") == CommandResult { stdout: summary }
     expect read_file("out/changes.txt") == "{marker}\n{summary}changed  €  fn+a  -> altgr+grave\n"
   })
 }
 
 test "a character goes on its lookalike's second key, if the first is full" with scenarios {
   lines = each("key iso z Z |\nkey z z Z", "key z z Z\nkey iso z Z |")
-  scenarios.run(main, autostart: false, () => {
-    text = "layers plain shift altgr fn\nkey q q Q -- ž\n{lines}"
+  text = "layers plain shift altgr fn\nkey q q Q -- ž\n{lines}"
+  input = Input {
+    target: "layers plain shift altgr\nstrokes 2\nrow q z iso",
+    layouts: [("x", text)],
+  }
+
+  with_input(input, () => {
     summary = "x: 1 sequence changed, 0 characters lost\n"
-    expect port_to("strokes 2\nrow q z iso", [("x", text)], "altgr")
-      == CommandResult { stdout: summary }
+    expect run_command("target in out") == CommandResult { stdout: summary }
     expect read_file("out/changes.txt") == "{marker}\n{summary}changed  ž  fn+q  -> altgr+z\n"
   })
 }
 
 test "a mistake in a pin stops the run, and names its line" with scenarios {
   pin = each("shift+altgr+a -> ä", "altgr+a a -> ä", "fn+a -> dead:acute")
-  scenarios.run(main, autostart: false, () => {
-    ported =
-      port_to("strokes 1\nrow a", [("x", "{euro}\npin altgr+shift+a -> €\npin {pin}")], "altgr")
+  input = Input {
+    target: "layers plain shift altgr\nstrokes 1\nrow a",
+    layouts: [("x", "{euro}\npin altgr+shift+a -> €\npin {pin}")],
+  }
+
+  with_input(input, () => {
+    ported = run_command("target in out")
     expect ported.exit_code == 2 and ported.stdout == "" and ported.stderr.contains("x.layout:5")
   })
 }
 
 test "a comment ends at a carriage return, and doesn't hide the required list" with scenarios {
-  with_tool(() => {
+  with_input(de_and_us, () => {
     write_file("in/us.layout", "# American\rinherit base\rrequire b\r")
     expect run_command("target in out").stderr
       == "us: refused: the source can't type these required characters: b\n"
@@ -438,7 +529,7 @@ test "a comment ends at a carriage return, and doesn't hide the required list" w
 }
 
 test "a deleted source's result is removed, but other files are left alone" with scenarios {
-  with_tool(() => {
+  with_input(de_and_us, () => {
     expect run_command("target in out").exit_code == 0
     write_file("out/notes.txt", "mine")
     remove_file("in/de.layout")
@@ -448,7 +539,7 @@ test "a deleted source's result is removed, but other files are left alone" with
 }
 
 test "a subfolder isn't read, even if it's named like a layout" with scenarios {
-  with_tool(() => {
+  with_input(de_and_us, () => {
     first = run_command("target in in/reduced.layout")
     expect first.exit_code == 0
     expect run_command("target in in/reduced.layout") == first
@@ -458,7 +549,7 @@ test "a subfolder isn't read, even if it's named like a layout" with scenarios {
 }
 
 test "sources survive being named as the output" with scenarios {
-  with_tool(() => {
+  with_input(de_and_us, () => {
     expect run_command("target in out").exit_code == 0
     expect run_command("target out in")
       == mistake("in/base.layout isn't from an earlier run, so nothing was written")
@@ -470,7 +561,7 @@ test "sources survive being named as the output" with scenarios {
 test "someone else's file stops the run, even if it has a result's name" with scenarios {
   name = each("changes.txt", "de.layout", "us.layout")
   text = each("", "# mine\n", "\n{marker}")
-  with_tool(() => {
+  with_input(de_and_us, () => {
     expect run_command("target in out").exit_code == 0
     write_file("out/{name}", text)
     earlier = results()
@@ -481,7 +572,7 @@ test "someone else's file stops the run, even if it has a result's name" with sc
 }
 
 test "a mistake in the input stops the run before it writes" with scenarios {
-  with_tool(() => {
+  with_input(de_and_us, () => {
     expect run_command("x in out") == mistake("\"x\": no such file or folder")
     expect run_command("in/README in out")
       == mistake("in/README:1: expected compose, layers, strokes or row, but found 'not'")
@@ -496,11 +587,11 @@ test "a mistake in the input stops the run before it writes" with scenarios {
 }
 
 test "an output that can't be written exits with 3" with scenarios {
-  with_tool(() => { expect run_command("target in tiny").exit_code == 3 })
+  with_input(de_and_us, () => { expect run_command("target in tiny").exit_code == 3 })
 }
 
 test "two runs at once leave one run's results, and not a mix" with scenarios {
-  with_tool(() => check_concurrent("target in out", "tiny in out"))
+  with_input(de_and_us, () => check_concurrent("target in out", "tiny in out"))
 }
 
 fn results() -> List<Text?> {
@@ -508,7 +599,7 @@ fn results() -> List<Text?> {
 }
 
 test "whatever fails, a folder with a list of changes is complete" with scenarios {
-  with_tool(() => {
+  with_input(de_and_us, () => {
     expect run_command("tiny in out").exit_code == 1
     later = results()
     expect run_command("target in out").exit_code == 0
@@ -599,10 +690,9 @@ fn check_run(layout: Layout, drawn: Target) {
     child.add("\npin {notation.stroke_text(stroke)} -> {pinned}")
   }
 
-  scenarios.run(main, autostart: false, () => {
-    write_file("target", target_text)
-    write_file("in/base.layout", base)
-    write_file("in/drawn.layout", child)
+  input = Input { target: target_text, layouts: [("base", base), ("drawn", child)] }
+
+  with_input(input, () => {
     expect run_command("target in out").exit_code == 0
     written = layout_of(read_file("out/drawn.layout") else panic("no layout was written"))
     text = read_file("out/changes.txt") else panic("no changes were written")
