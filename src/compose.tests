@@ -1,17 +1,13 @@
 import ./changes
-import ./helpers { layout_of, press, target_of }
+import ./helpers { layout_of, press, with_menu }
 import ./layout_file
 import ./porting { reduce }
 import ./samples { all_sequences, generate_with_compose }
 
 const layers = "layers plain shift altgr altgr+shift fn fn+shift fn+altgr"
 
-fn with_menu(keys: Str, strokes: Int) -> Target {
-  Target { ..target_of(keys, strokes, ""), compose_key: "menu" }
-}
-
 test "the key and its sequences are written as ordinary lines" {
-  target = with_menu("a s", 3)
+  target = with_menu("a s", 3, "")
   layout = layout_of("{layers}\nkey a a A ą Ą\nkey s s S ß\ncompose s a -> ß\nrequire ą")
   expect layout_file.format(reduce(layout, target), target).trim_end() == """
     layers    plain         shift
@@ -27,14 +23,14 @@ test "the key and its sequences are written as ordinary lines" {
 test "a line may use space or a character that has moved, and may give one that has a place" {
   lines = "compose ä -> a\ncompose space -> ä"
   layout = layout_of("{layers}\nkey a a -- ä\nkey bar space\n{lines}")
-  reduced = reduce(layout, with_menu("a bar", 2))
+  reduced = reduce(layout, with_menu("a bar", 2, ""))
   expect reduced.typed(press("menu shift+a")) == 'a' and reduced.typed(press("menu bar")) == 'ä'
 }
 
 test "a layout with nothing to rescue and no usable line gets no compose key" {
   line = each("", "compose a a -> A", "compose b -> A", "compose á -> A", "compose a -> ☃")
   layout = layout_of("key a a A\nkey b dead:x\nchain dead:x a -> á\n{line}")
-  expect reduce(layout, with_menu("a b", 2)).keys == layout.keymap.keys
+  expect reduce(layout, with_menu("a b", 2, "")).keys == layout.keymap.keys
 }
 
 test "the key takes the first name that the source has on no stroke" {
@@ -44,19 +40,19 @@ test "the key takes the first name that the source has on no stroke" {
     ("key z dead:compose dead:compose3", "compose2"),
     ("key menu dead:compose dead:compose2", "compose3"),
   )
-  reduced = reduce(layout_of("{layers}\nkey a a A ä\n{lines}"), with_menu("a", 2))
+  reduced = reduce(layout_of("{layers}\nkey a a A ä\n{lines}"), with_menu("a", 2, ""))
   expect reduced.keys[press("menu")[0]] == Symbol.dead(name)
 }
 
 test "a refusal names just the required characters that weren't rescued, as listed" {
   layout = layout_of("{layers}\nkey a a A ä Ä å @\nrequire ä a Ä å @")
-  expect reduce(layout, with_menu("a", 2)) fails :compose_full(['å', '@'])
+  expect reduce(layout, with_menu("a", 2, "")) fails :compose_full(['å', '@'])
 }
 
 test "with no character on a stroke, nothing is rescued" {
   text = "key z !"
-  expect reduce(layout_of(text), with_menu("a", 2)) fails :types_nothing
-  expect reduce(layout_of("{text}\nrequire !"), with_menu("a", 2)) fails :compose_full(['!'])
+  expect reduce(layout_of(text), with_menu("a", 2, "")) fails :types_nothing
+  expect reduce(layout_of("{text}\nrequire !"), with_menu("a", 2, "")) fails :compose_full(['!'])
 }
 
 // The tests below port small, crowded layouts, and then try every sequence of up to three strokes.

@@ -1,3 +1,4 @@
+// Builds strokes, layouts and targets from text, for the tests of every module.
 import ./inheritance { Layout }
 import ./keymap { Stroke }
 import ./layout_file
@@ -33,4 +34,9 @@ pub fn layout_of(text: Str) -> Layout { resolve_first([("sample", text)]) }
 // A target with one row of keys, and an altgr layer unless others are given.
 pub fn target_of(keys: Str, strokes: Int, layers: Str = "altgr") -> Target {
   target.parse("layers plain shift {layers}\nstrokes {strokes}\nrow {keys}")
+}
+
+// The same, with menu as its compose key.
+pub fn with_menu(keys: Str, strokes: Int, layers: Str = "altgr") -> Target {
+  Target { ..target_of(keys, strokes, layers), compose_key: "menu" }
 }

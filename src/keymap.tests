@@ -1,4 +1,4 @@
-fn press(keys: Str) -> List<Stroke> { keys.words().map(key => Stroke { layer: plain, key }) }
+import ./helpers { press }
 
 fn sample() -> Keymap {
   var keymap = Keymap()

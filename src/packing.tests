@@ -1,5 +1,5 @@
 import random
-import ./helpers { layout_of, press, target_of }
+import ./helpers { layout_of, press, target_of, with_menu }
 import ./inheritance { Layout }
 import ./keymap { Keymap, Stroke }
 import ./porting { reduce }
@@ -33,7 +33,7 @@ test "a character that isn't required gets the last stroke, if required chains n
 
 test "a compose key comes after the search, or after the first attempt if that finds no room" {
   text = "{crowded}\nchain dead:x e e -> 3\nrequire 1 2 3"
-  target = Target { ..target_of("a b", 3, ""), compose_key: "menu" }
+  target = with_menu("a b", 3, "")
   packed = reduce(layout_of(text), target)
   expect packed.typed(press("shift+b")) == 'e' and packed.typed(press("menu a a")) == '@'
   first = reduce(layout_of("{text}\nrequire @"), target)
@@ -47,7 +47,7 @@ test "a search that's cut short doesn't say that there's no room" {
 }
 
 // Draws a layout with few free strokes, in which most pairs are taken or begin longer chains.
-fn generate(seed: Int) -> (Layout, Target) {
+fn generate_long_chains(seed: Int) -> (Layout, Target) {
   var rng = random.new(seed)
   cells = ["--", "--", "--", "a", "b", "dead:x", "dead:x", "dead:y"]
   drawn = List.filled_by(3, _ => cells[rng.below(cells.size)])
@@ -119,7 +119,7 @@ fn has_arrangement(source: Keymap, target: Target, required: [Char], pinned: [Ch
 
 // It requires more and more characters, so that it always reaches the first list that's refused.
 test "with long chains too, a layout is refused only if no arrangement would do" (seed: u32) {
-  (drawn, target) = generate(seed)
+  (drawn, target) = generate_long_chains(seed)
   for size in 1..=drawn.required.size {
     layout = Layout { ..drawn, required: drawn.required[..size], preferred: drawn.required[size..] }
     _ = reduce(layout, target) catch :no_room(_) {
@@ -134,7 +134,7 @@ test "with long chains too, a layout is refused only if no arrangement would do"
 test "a pin gives way only if no arrangement would do with it and those kept before it" (
   seed: u32,
 ) {
-  (drawn, wide) = generate(seed)
+  (drawn, wide) = generate_long_chains(seed)
   var rng = random.new(seed), layout = copy drawn
   target = Target { ..wide, max_strokes: 1 + rng.below(4) }
   source = drawn.keymap

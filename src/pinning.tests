@@ -1,5 +1,5 @@
 import random
-import ./helpers { layout_of, press, target_of }
+import ./helpers { layout_of, press, target_of, with_menu }
 import ./inheritance { Layout }
 import ./layout_file
 import ./porting { reduce }
@@ -19,7 +19,7 @@ test "a pin goes ahead of a preferred character" {
 }
 
 test "a pinned character gets no other place, and no rescue" {
-  target = Target { ..target_of("a b", 2), compose_key: "menu" }
+  target = with_menu("a b", 2)
   expect ported("key a a A ä\nkey b b B\nrequire ä\npin altgr+b -> ä", target)
     == ["key a a A", "key b b B ä"]
 }
@@ -50,7 +50,7 @@ test "a pin changes nothing if its stroke is taken or isn't offered, or its char
     "altgr+a -> €",
     "altgr+a -> à",
   )
-  target = Target { ..target_of("a b bar unused", 2), compose_key: "menu" }
+  target = with_menu("a b bar unused", 2)
   expect ported("{text}\npin {pin}", target) == ported(text, target)
 }
 
@@ -97,7 +97,7 @@ test "a layout with no room is refused as it would be without its pins" {
 
 test "a compose key makes room for a pin only if the layout would be refused without it" {
   text = "key a a A ä å æ à €\nrequire ä"
-  target = Target { ..target_of("a", 2), compose_key: "menu" }
+  target = with_menu("a", 2)
   expect ported("{text}\npin altgr+a -> €", target)[0] == "key a a A ä"
   expect ported("{text} å æ\npin altgr+a -> €", target)[0] == "key a a A €"
   expect ported("{text} å æ\npin altgr+a -> a", target)[0] == "key a a A ä"
@@ -109,7 +109,7 @@ test "a pin too many is skipped, even if the layout would be refused without the
   required = "àáâãäåæçèéêëìíîïðñòó".char_list()
   keys = required.map(character => "key k{Int(character)} -- -- {character}\nrequire {character}\n")
   text = "{keys.join("")}key a a A dead:x dead:y dead:z\n"
-  target = Target { ..target_of("a", 3, "l3 l4 l5"), compose_key: "menu" }
+  target = with_menu("a", 3, "l3 l4 l5")
   expect ported(text, target) fails :compose_full(_)
 
   // Characters open more compose sequences than dead keys would open pairs.
@@ -119,7 +119,7 @@ test "a pin too many is skipped, even if the layout would be refused without the
 
 test "if two pins have to go to leave room with a compose key, they're the last two" {
   text = "key a a A à á â ã ä\nkey z -- -- å\nrequire à..å"
-  target = Target { ..target_of("a", 2, "l3 l4 l5"), compose_key: "menu" }
+  target = with_menu("a", 2, "l3 l4 l5")
   expect ported("{text}\npin l3+a -> a\npin l4+a -> A\npin l5+a -> A", target)[0]
     == "key a a A à A á"
 }
@@ -144,7 +144,7 @@ fn with_long_chains(more: Int) -> (Layout, Target) {
     text.add("\nkey k{code} U+{code.hex(4)}\nrequire U+{code.hex(4)}")
   }
 
-  (layout_of(text), Target { ..target_of("a", 3, "l3 l4 l5 l6 l7 l8"), compose_key: "menu" })
+  (layout_of(text), with_menu("a", 3, "l3 l4 l5 l6 l7 l8"))
 }
 
 test "a pin too many is skipped, even if another is honored only by chance" {
@@ -160,7 +160,7 @@ test "a pin too many is skipped, even if another is honored only by chance" {
   expect reduce(layout, target).keys == written.keys
 }
 
-// The tests below port small, crowded layouts, and then try every sequence of up to three strokes.
+// The next three tests port small, crowded layouts, and try every sequence of up to three strokes.
 
 test "pins refuse no layout, and displace nothing that fits or is required" (seed: u32) {
   (layout, target) = generate_with_pins(seed)
@@ -197,8 +197,10 @@ test "with pins too, a compose key only adds" (seed: u32) {
   expect after.filter((strokes, _) => strokes[0] != target.compose_stroke()) == without
 }
 
+// The remaining tests draw layouts that nearly fill a compose key, and look at which pins stay.
+
 // Draws a layout with one key, whose free strokes are wanted by dead keys and by pins. It requires
-// far more than they can hold, so the tests below try each shorter list too.
+// far more than they can hold, so its tests try each shorter list too.
 fn generate_nearly_full(seed: u32) -> (Layout, Target) {
   var rng = random.new(seed), text = "key a a A\nlayers fn\n"
   for at in 0..rng.below(5) { text.add("key d{at} dead:d{at}\n") }
@@ -212,8 +214,8 @@ fn generate_nearly_full(seed: u32) -> (Layout, Target) {
     }
   }
 
-  target = target_of("a", 2 + min(rng.below(4), 1), free_layers.join(" "))
-  (Layout { ..layout_of(text), required: characters }, Target { ..target, compose_key: "menu" })
+  target = with_menu("a", 2 + min(rng.below(4), 1), free_layers.join(" "))
+  (Layout { ..layout_of(text), required: characters }, target)
 }
 
 // Counts the places of such a layout, in which dead keys get the strokes that pins leave.
