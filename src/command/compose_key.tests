@@ -156,3 +156,23 @@ test "a compose key that's in a row stops the run" with scenarios {
     expect run_command("target in out") == mistake("target: the compose key menu is also in a row")
   })
 }
+
+test "the space bar becomes the compose key if the target says so" with scenarios {
+  input = Input {
+    target: "layers plain shift\nstrokes 2\nrow a\ncompose space",
+    layouts: [("x", "layers plain shift fn\nkey a a A ä\nkey space space")],
+  }
+
+  with_input(input, () => {
+    expect run_command("target in out")
+      == CommandResult { stdout: "x: 2 sequences changed, 0 characters lost, 2 only by compose\n" }
+    lines = """
+      layers     plain         shift
+      key a      a             A
+      key space  dead:compose
+      chain dead:compose A -> space
+      chain dead:compose a -> ä
+      """
+    expect read_file("out/x.layout") == "{marker}{lines}\n"
+  })
+}

@@ -1,6 +1,8 @@
 // What the command replaces, removes and leaves alone, even if runs overlap or fail.
-import server/scenarios { check_concurrent, read_file, remove_file, run_command, write_file }
-import ./setup { de_and_us, german, marker, mistake, results, with_input }
+import server/scenarios {
+  CommandResult, check_concurrent, read_file, remove_file, run_command, write_file,
+}
+import ./setup { Input, de_and_us, german, marker, mistake, results, with_input }
 
 test "a deleted source's result is removed, but other files are left alone" with scenarios {
   with_input(de_and_us, () => {
@@ -37,6 +39,29 @@ test "someone else's file stops the run, even if it has a result's name" with sc
 
 test "an output that can't be written exits with 3" with scenarios {
   with_input(de_and_us, () => { expect run_command("target in tiny").exit_code == 3 })
+}
+
+test "someone else's layout in OUT, or a file in its place, is left as it was" with scenarios {
+  (path, text, exit_code, message) = each(
+    (
+      "out/mine.layout",
+      "key a b B\n",
+      2,
+      "out/mine.layout isn't from an earlier run, so nothing was written",
+    ),
+    ("out", "a file, and not a folder\n", 3, "\"out\": it isn't a folder"),
+  )
+  input = Input {
+    target: "layers plain shift\nstrokes 1\nrow a",
+    layouts: [("us", "key a a A")],
+    other_files: [(path, text)],
+  }
+
+  with_input(input, () => {
+    expect run_command("target in out")
+      == CommandResult { exit_code: u8(exit_code), stderr: "fewer-layers: {message}\n" }
+    expect read_file(path) == text and results() == [none, none, none]
+  })
 }
 
 test "two runs at once leave one run's results, and not a mix" with scenarios {

@@ -141,3 +141,47 @@ test "a mistake in a pin stops the run, and names its line" with scenarios {
     expect ported.exit_code == 2 and ported.stdout == "" and ported.stderr.contains("x.layout:5")
   })
 }
+
+test "a compose key keeps a pin only in a layout that needs that key" with scenarios {
+  one = "layers plain shift fn meta hyper fn+shift meta+shift\nkey a a A ä å æ à €\n"
+    + "require ä\npin altgr+a -> €"
+  input = Input {
+    target: "layers plain shift altgr\nstrokes 2\nrow a\ncompose menu",
+    layouts: [("one", one), ("three", "inherit one\nrequire å æ")],
+  }
+
+  with_input(input, () => {
+    summary = "4 sequences changed, 1 character lost, 3 only by compose"
+    expect run_command("target in out")
+      == CommandResult { stdout: "one: {summary}, 1 pin skipped\nthree: {summary}\n" }
+  })
+}
+
+test "one more pin is skipped, even if another is honored only by chance" with scenarios {
+  var lucky = """
+    key a a dead:x
+    chain dead:x γ -> 1
+    chain dead:x α β -> 2
+    chain dead:x α α -> 3
+    chain dead:x β α -> 4
+    chain dead:x β β -> 5
+    chain dead:x α a -> ζ
+    pin l4+a -> γ
+    pin l7+a -> α
+    pin l8+a -> β
+    require 1 γ δ ε 2..5 ζ α β U+4E00..U+4E36
+    layers fn
+    """
+  codes = List.filled_by(6, at => 0x3b1 + at) + List.filled_by(55, at => 0x4e00 + at)
+  for at, code in codes { lucky.add("\nkey k{at} U+{code.hex(4)}") }
+  input = Input {
+    target: "layers plain shift l3 l4 l5 l6 l7 l8\nstrokes 3\nrow a\ncompose menu",
+    layouts: [("lucky", lucky), ("more", "inherit lucky\npin l3+a -> a")],
+  }
+
+  with_input(input, () => {
+    summary = "67 sequences changed, 0 characters lost, 49 only by compose"
+    expect run_command("target in out")
+      == CommandResult { stdout: "lucky: {summary}\nmore: {summary}, 1 pin skipped\n" }
+  })
+}

@@ -95,3 +95,23 @@ test "a character goes on its lookalike's second key, if the first is full" with
     expect read_file("out/changes.txt") == "{marker}\n{summary}changed  ž  fn+q  -> altgr+z\n"
   })
 }
+
+test "required characters share a pair, if the last stroke brings their chains back"
+    with scenarios {
+  text = """
+    layers plain shift fn
+    key a a dead:x @
+    key b b -- e
+    chain dead:x a -> á
+    chain dead:x b -> ć
+    chain dead:x dead:x -> ´
+    chain dead:x e a -> 1
+    chain dead:x e b -> 2
+    require 1 2 e
+    """
+  input = Input { target: "layers plain shift\nstrokes 3\nrow a b", layouts: [("x", text)] }
+  with_input(input, () => {
+    expect run_command("target in out")
+      == CommandResult { stdout: "x: 3 sequences changed, 1 character lost\n" }
+  })
+}
