@@ -1,6 +1,6 @@
 // Adds a compose key to an arranged layout, to rescue the characters that it would lose.
 import ./compose_table { Sequences, Table }
-import ./draft { invents_nothing, is_full, keeps_what_fits, stays_within }
+import ./draft { invents_nothing, is_full, keeps_what_fits, loses_nothing, stays_within }
 import ./inheritance { Layout }
 import ./keymap { Keymap, Stroke, Symbol }
 import ./priority
@@ -129,14 +129,14 @@ pub fn add_key(take arranged: Keymap, layout: Layout, target: Target) -> Keymap 
   }
 
   claim if is_full(old arranged, layout.keymap, target) { is_full(result, layout.keymap, target) }
-  claim has_none_spare(result, target) or every character: Char {
-    if layout.keymap.has_character(character) { result.has_character(character) }
-  }
+  claim has_none_spare(result, target) or loses_nothing(result, layout.keymap)
 
   stroke = target.compose_stroke() else return arranged
   sequences = sequences_of(arranged, target)
   table = table_for(arranged, layout, sequences)
+  proof keymap.types_its_characters(layout.keymap)
   if table.is_empty() {
+    proof keymap.types_its_characters(arranged)
     prove every strokes: List<Stroke> {
       if is_sequence(arranged, target, strokes) {
         sequences.includes(characters_in(arranged, strokes))
@@ -164,5 +164,6 @@ pub fn add_key(take arranged: Keymap, layout: Layout, target: Target) -> Keymap 
     prove reduced.has_symbols(spelled(dead_key, sequence))
   }
 
+  proof keymap.types_its_characters(reduced)
   reduced
 }

@@ -4,9 +4,7 @@ import ./keymap { Chain, Keymap, Stroke, Symbol }
 import ./target { Target }
 
 spec fn is_possible(target: Target, strokes: [Stroke]) -> Bool {
-  strokes.size <= target.max_strokes and every stroke in strokes {
-    target.keys.has(stroke.key) and target.layers.has(stroke.layer)
-  }
+  strokes.size <= target.max_strokes and every stroke in strokes { target.includes(stroke) }
 }
 
 pub spec fn has_fitting_sequence(source: Keymap, target: Target, character: Char) -> Bool {
@@ -26,8 +24,7 @@ pub spec fn keeps_what_fits(reduced: Keymap, source: Keymap, target: Target) -> 
 
 pub spec fn stays_within(reduced: Keymap, target: Target) -> Bool {
   keys_fit = every stroke, symbol in reduced.keys {
-    is_ordinary = target.keys.has(stroke.key) and target.layers.has(stroke.layer)
-    (is_ordinary or target.is_compose(stroke))
+    (target.includes(stroke) or target.is_compose(stroke))
       and (symbol is :character(_) or target.max_strokes > 1)
   }
 
@@ -51,9 +48,7 @@ spec fn is_ordinary_key(source: Keymap, key: Text) -> Bool {
 }
 
 spec fn is_offered(source: Keymap, target: Target, stroke: Stroke) -> Bool {
-  target.keys.has(stroke.key)
-    and target.layers.has(stroke.layer)
-    and is_ordinary_key(source, stroke.key)
+  target.includes(stroke) and is_ordinary_key(source, stroke.key)
 }
 
 // It's offered, and the source has nothing on it that fits.
@@ -107,6 +102,12 @@ pub spec fn invents_nothing(reduced: Keymap, source: Keymap, target: Target) -> 
   }
 
   keys_are_known and every _, character in reduced.chains { source.has_character(character) }
+}
+
+pub spec fn loses_nothing(reduced: Keymap, source: Keymap) -> Bool {
+  every character: Char {
+    if source.can_type(character) { reduced.can_type(character) }
+  }
 }
 
 pub type Draft {

@@ -2,7 +2,8 @@
 import unicode
 import ./compose
 import ./draft {
-  Draft, has_fitting_sequence, invents_nothing, is_full, keeps_what_fits, stays_within,
+  Draft, has_fitting_sequence, invents_nothing, is_full, keeps_what_fits, loses_nothing,
+  stays_within,
 }
 import ./inheritance { Layout }
 import ./keymap { Chain, Keymap, Stroke, Symbol }
@@ -90,24 +91,17 @@ fn first_stranded(source: Keymap, target: Target) -> (Char, Stroke)? {
 fn untypable(characters: [Char], keymap: Keymap) -> List<Char> {
   claim every character in result { characters.has(character) and not keymap.can_type(character) }
   claim every character in characters { result.has(character) or keymap.can_type(character) }
-  claim every character: Char {
-    keymap.can_type(character) == keymap.has_character(character)
-  }
 
   sequences = keymap.sequences()
   characters.filter(character => not sequences.has(character))
 }
 
 spec fn is_arranged(reduced: Keymap, source: Keymap, target: Target) -> Bool {
-  loses_nothing = every character: Char {
-    if source.has_character(character) { reduced.has_character(character) }
-  }
-
   invents_nothing(reduced, source, target)
     and reduced.can_type_its_chains()
     and keeps_what_fits(reduced, source, target)
     and stays_within(reduced, target)
-    and (is_full(reduced, source, target) or loses_nothing)
+    and (is_full(reduced, source, target) or loses_nothing(reduced, source))
 }
 
 fn arrange(
@@ -343,17 +337,13 @@ pub fn reduce(layout: Layout, target: Target) -> Keymap {
 
   // No character is lost while there's a free place.
   claim if succeeds and not is_full(result, layout.keymap, target) {
-    every character: Char {
-      if layout.keymap.can_type(character) { result.can_type(character) }
-    }
+    loses_nothing(result, layout.keymap)
   }
 
   // Nor while a compose sequence is unused, or is spent on a character that can be typed another
   // way.
   claim if succeeds and not compose.has_none_spare(result, target) {
-    every character: Char {
-      if layout.keymap.can_type(character) { result.can_type(character) }
-    }
+    loses_nothing(result, layout.keymap)
   }
 
   // A layout that needs no new place for a letter, a digit or a required character isn't refused,
@@ -434,6 +424,7 @@ pub fn reduce(layout: Layout, target: Target) -> Keymap {
   spec without = arranged.keymap
   prove is_arranged(without, layout.keymap, target)
   reduced = compose.add_key(arranged.keymap, layout, target)
+  proof keymap.types_its_characters(layout.keymap)
   proof keymap.types_its_characters(without)
   proof keymap.types_its_characters(reduced)
   prove every character: Char {

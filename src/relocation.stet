@@ -1,5 +1,5 @@
 // Gives new places to the characters that don't fit, in order of priority.
-import ./draft { Draft, has_no_free_pair, has_no_free_stroke, is_full }
+import ./draft { Draft, has_no_free_pair, has_no_free_stroke, is_full, loses_nothing }
 import ./keymap { Chain, Symbol }
 import ./places
 import ./priority { Homeless, Tier }
@@ -214,9 +214,8 @@ fn place_tier(edit draft: Draft, edit waiting: List<Homeless>, tier: Tier) -> Bo
 // `listed` has the required characters and then the preferred ones.
 pub fn relocate(edit draft: Draft, listed: [Char]) {
   claim draft.extends(old draft)
-  claim is_full(draft.reduced, draft.source, draft.target) or every character: Char {
-    if draft.source.has_character(character) { draft.reduced.has_character(character) }
-  }
+  claim is_full(draft.reduced, draft.source, draft.target)
+    or loses_nothing(draft.reduced, draft.source)
 
   var waiting = priority.queue(draft, listed)
   while waiting.first()?.tier is some(tier) {
@@ -228,4 +227,6 @@ pub fn relocate(edit draft: Draft, listed: [Char]) {
   spec unrestored = draft.reduced
   restore_chains(edit draft)
   proof keymap.keeps_characters(unrestored, draft.reduced)
+  proof keymap.types_its_characters(draft.source)
+  proof keymap.types_its_characters(draft.reduced)
 }

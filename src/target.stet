@@ -13,8 +13,12 @@ pub data Target {
 } where compose_key is none or (compose_key is some(key) and not keys.has(key) and max_strokes > 1)
 
 // The compose key doesn't count, since nothing of a source's can stay on it or move to it.
+pub spec fn Target.includes(self, stroke: Stroke) -> Bool {
+  @keys.has(stroke.key) and @layers.has(stroke.layer)
+}
+
 pub fn Target.has_stroke(self, stroke: Stroke) -> Bool {
-  claim result == (@keys.has(stroke.key) and @layers.has(stroke.layer))
+  claim result == @includes(stroke)
 
   @layers.has(stroke.layer) and @keys.has(stroke.key)
 }
