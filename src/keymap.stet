@@ -184,6 +184,14 @@ pub fn Keymap.sequences(self) -> Map<Char, List<Stroke>> {
   found
 }
 
+pub fn Keymap.untypable(self, characters: [Char]) -> List<Char> {
+  claim every character in result { characters.has(character) and not @can_type(character) }
+  claim every character in characters { result.has(character) or @can_type(character) }
+
+  sequences = @sequences()
+  characters.filter(character => not sequences.has(character))
+}
+
 // Once a sequence has typed a character, no longer sequence begins with it.
 pub proof fn has_one_result(keymap: Keymap, strokes: [Stroke], size: Int) {
   require 0 <= size < strokes.size

@@ -1,16 +1,16 @@
 // Ports one layout, or refuses it.
 import unicode
+import ./arrangement { best_arrangement, first_attempt, is_arranged }
 import ./compose
 import ./draft {
   Draft, has_fitting_sequence, invents_nothing, is_full, keeps_what_fits, loses_nothing,
   stays_within,
 }
 import ./inheritance { Layout }
-import ./keymap { Chain, Keymap, Stroke, Symbol }
+import ./keymap { Keymap, Stroke, Symbol }
 import ./notation { character_text }
 import ./packing
 import ./pinning { Pins, honors_all_it_can, pinned_draft }
-import ./relocation
 import ./target { Target }
 
 pub type Refusal =
@@ -88,83 +88,15 @@ fn first_stranded(source: Keymap, target: Target) -> (Char, Stroke)? {
   none
 }
 
-fn untypable(characters: [Char], keymap: Keymap) -> List<Char> {
-  claim every character in result { characters.has(character) and not keymap.can_type(character) }
-  claim every character in characters { result.has(character) or keymap.can_type(character) }
-
-  sequences = keymap.sequences()
-  characters.filter(character => not sequences.has(character))
-}
-
-spec fn is_arranged(reduced: Keymap, source: Keymap, target: Target) -> Bool {
-  invents_nothing(reduced, source, target)
-    and reduced.can_type_its_chains()
-    and keeps_what_fits(reduced, source, target)
-    and stays_within(reduced, target)
-    and (is_full(reduced, source, target) or loses_nothing(reduced, source))
-}
-
-fn arrange(
-  layout: Layout,
-  target: Target,
-  pins: Pins,
-  first_chains: Map<Char, Chain> = Map(),
-) -> Keymap {
-  claim is_arranged(result, layout.keymap, target)
-  claim honors_all_it_can(result, layout.keymap, target, pins)
-
-  var draft = pinned_draft(layout.keymap, target, pins)
-  relocation.bring_back_all(edit draft, first_chains)
-  relocation.relocate(edit draft, layout.required + layout.preferred)
-  draft.reduced
-}
-
-// An arranged layout, and the reason if it leaves out a required character.
-data Arrangement { keymap: Keymap, shortage: Refusal? = none }
-
-// Keeps its first attempt, unless that leaves out a required character and the search finds room.
-fn best_arrangement(layout: Layout, target: Target, pins: Pins) -> Arrangement {
-  claim is_arranged(result.keymap, layout.keymap, target)
-  claim honors_all_it_can(result.keymap, layout.keymap, target, pins)
-  claim result.shortage is none or result.shortage is some(:no_room(_) | :gave_up(_))
-  claim if result.shortage is none {
-    every character in layout.required { result.keymap.can_type(character) }
-  }
-
-  claim if result.shortage is not none or layout.required.is_empty() {
-    identical(result.keymap, arrange(layout, target, pins))
-  }
-
-  claim if result.shortage is some(:no_room(named) | :gave_up(named)) {
-    not named.is_empty() and every character in named {
-      layout.required.has(character) and not result.keymap.can_type(character)
-    }
-  }
-
-  first = arrange(layout, target, pins)
-  unplaced = untypable(layout.required, first)
-  if unplaced.is_empty() { return Arrangement { keymap: first } }
-
-  draft = pinned_draft(layout.keymap, target, pins)
-  found = packing.find_chains(draft, layout.required) catch _ {
-    return Arrangement { keymap: first, shortage: :gave_up(unplaced) }
-  }
-
-  chains = found else return Arrangement { keymap: first, shortage: :no_room(unplaced) }
-  packed = arrange(layout, target, pins, chains)
-  if not untypable(layout.required, packed).is_empty() { panic("the search counted the places") }
-  Arrangement { keymap: packed }
-}
-
 // Says whether the required characters can all be typed, if these pins go first.
 fn has_room(layout: Layout, target: Target, pins: Pins) -> Bool {
   claim result or any character in layout.required {
-    not arrange(layout, target.without_compose(), pins).can_type(character)
+    not first_attempt(layout, target, pins).can_type(character)
   }
 
-  arranged = best_arrangement(layout, target.without_compose(), pins)
+  arranged = best_arrangement(layout, target, pins)
   arranged.shortage is none
-    or untypable(layout.required, compose.add_key(arranged.keymap, layout, target)).is_empty()
+    or compose.add_key(arranged.keymap, layout, target).untypable(layout.required).is_empty()
 }
 
 // The same, but quicker where it can count the places and not arrange the layout.
@@ -226,7 +158,7 @@ fn pins_by_chance(layout: Layout, target: Target, strokes: [Stroke]) -> Pins {
     others = strokes.filter(other => other != stroke)
     kept = pins_with_compose(layout, target, pinning.all_but(layout.pins, stroke), others)
     if kept.is_empty() { continue }
-    arranged = best_arrangement(layout, target.without_compose(), kept).keymap
+    arranged = best_arrangement(layout, target, kept).keymap
     if others.all(other => arranged.typed([other]) == layout.pins[other]) { return kept }
   }
 
@@ -237,7 +169,7 @@ fn pins_by_chance(layout: Layout, target: Target, strokes: [Stroke]) -> Pins {
 fn chosen_pins(layout: Layout, target: Target) -> Pins {
   claim result.is_empty() or layout.required.is_empty() or has_room(layout, target, result)
   claim identical(result, layout.pins) or any character in layout.required {
-    not arrange(layout, target.without_compose(), layout.pins).can_type(character)
+    not first_attempt(layout, target, layout.pins).can_type(character)
   }
 
   if layout.pins.is_empty() or layout.required.is_empty() { return layout.pins }
@@ -268,7 +200,7 @@ pub fn reduce(layout: Layout, target: Target) -> Keymap {
 
   // It's arranged as if there were no compose key, which then only adds.
   claim if succeeds {
-    arranged = best_arrangement(layout, target.without_compose(), chosen_pins(layout, target))
+    arranged = best_arrangement(layout, target, chosen_pins(layout, target))
     compose.only_adds(result, arranged.keymap, target)
   }
 
@@ -283,7 +215,7 @@ pub fn reduce(layout: Layout, target: Target) -> Keymap {
 
   // No pin gives way, unless an attempt with them all leaves out a required character.
   claim if succeeds and not honors_all_it_can(result, layout.keymap, target, layout.pins) {
-    first = arrange(layout, target.without_compose(), layout.pins)
+    first = first_attempt(layout, target, layout.pins)
     any character in layout.required { not first.can_type(character) }
   }
 
@@ -378,14 +310,13 @@ pub fn reduce(layout: Layout, target: Target) -> Keymap {
   // Every pin had given way, and there was still no room.
   claim if fails Refusal(:no_room(_) | :gave_up(_) | :compose_full(_)) {
     pins = chosen_pins(layout, target)
-    pins.is_empty()
-      and best_arrangement(layout, target.without_compose(), pins).shortage is not none
+    pins.is_empty() and best_arrangement(layout, target, pins).shortage is not none
   }
 
   // Those characters were left out of an attempt that used every place. That no other arrangement
   // would have held them is only tested.
   claim if fails Refusal(:no_room(named) | :gave_up(named)) {
-    first = arrange(layout, target.without_compose(), chosen_pins(layout, target))
+    first = first_attempt(layout, target, chosen_pins(layout, target))
     target.compose_key is none
       and is_full(first, layout.keymap, target)
       and every character in named { not first.can_type(character) }
@@ -393,7 +324,7 @@ pub fn reduce(layout: Layout, target: Target) -> Keymap {
 
   // With a compose key, they're just those that were still left out once it had no sequence spare.
   claim if fails Refusal(:compose_full(named)) {
-    first = arrange(layout, target.without_compose(), chosen_pins(layout, target))
+    first = first_attempt(layout, target, chosen_pins(layout, target))
     composed = compose.add_key(first, layout, target)
     target.compose_key is not none
       and compose.has_none_spare(composed, target)
@@ -408,8 +339,7 @@ pub fn reduce(layout: Layout, target: Target) -> Keymap {
     layout.required.is_empty()
       and (every stroke, _ in layout.keymap.keys { not is_stranded(layout.keymap, target, stroke) })
       and every character: Char {
-        not arrange(layout, target.without_compose(), chosen_pins(layout, target))
-          .can_type(character)
+        not first_attempt(layout, target, chosen_pins(layout, target)).can_type(character)
       }
   }
 
@@ -417,10 +347,10 @@ pub fn reduce(layout: Layout, target: Target) -> Keymap {
     fail Refusal.would_move(character, stroke)
   }
 
-  absent = untypable(layout.required, layout.keymap)
+  absent = layout.keymap.untypable(layout.required)
   if not absent.is_empty() { fail Refusal.not_in_source(absent) }
 
-  arranged = best_arrangement(layout, target.without_compose(), chosen_pins(layout, target))
+  arranged = best_arrangement(layout, target, chosen_pins(layout, target))
   spec without = arranged.keymap
   prove is_arranged(without, layout.keymap, target)
   reduced = compose.add_key(arranged.keymap, layout, target)
@@ -431,13 +361,19 @@ pub fn reduce(layout: Layout, target: Target) -> Keymap {
     if has_fitting_sequence(layout.keymap, target, character) { reduced.can_type(character) }
   }
 
-  if arranged.shortage is some(refusal) {
-    prove refusal is :no_room(named) | :gave_up(named)
-      and layout.required.has(named[0])
-      and not without.can_type(named[0])
+  if arranged.shortage is some(shortage) {
+    unplaced = shortage.unplaced
+    prove layout.required.has(unplaced[0]) and not without.can_type(unplaced[0])
     prove is_full(without, layout.keymap, target)
-    if target.compose_key is none { fail refusal }
-    left_out = untypable(layout.required, reduced)
+    if target.compose_key is none {
+      fail if shortage.search_gave_up {
+        Refusal.gave_up(unplaced)
+      } else {
+        Refusal.no_room(unplaced)
+      }
+    }
+
+    left_out = reduced.untypable(layout.required)
     prove left_out.is_empty()
       or (layout.required.has(left_out[0]) and not reduced.can_type(left_out[0]))
     if not left_out.is_empty() { fail Refusal.compose_full(left_out) }
@@ -466,6 +402,7 @@ pub fn compose_key_only_adds(layout: Layout, target: Target) -> ProofOnly<Bool> 
   prove has_room(layout, bare_target, chosen_pins(layout, bare_target))
   prove identical(chosen_pins(layout, target), chosen_pins(layout, bare_target))
   spec arranged = best_arrangement(layout, bare_target, chosen_pins(layout, target))
+  prove identical(arranged, best_arrangement(layout, target, chosen_pins(layout, target)))
   prove arranged.shortage is none
   prove any character: Char { arranged.keymap.can_type(character) }
   prove every stroke, _ in layout.keymap.keys { not is_stranded(layout.keymap, target, stroke) }
