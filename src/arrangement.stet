@@ -4,7 +4,7 @@ import ./draft { invents_nothing, is_full, keeps_what_fits, loses_nothing, stays
 import ./inheritance { Layout }
 import ./keymap { Chain, Keymap }
 import ./packing
-import ./pinning { Pins, honors_all_it_can, pinned_draft }
+import ./pins { Pins, honors_all_it_can, pinned_draft }
 import ./relocation
 import ./target { Target }
 

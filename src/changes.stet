@@ -3,7 +3,7 @@
 import unicode
 import ./keymap { Chain, Keymap, Stroke, Symbol }
 import ./notation { character_text, choices_text, sequence_text, stroke_text, symbol_text }
-import ./pinning { Pins }
+import ./pins { Pins, skipped_strokes }
 import ./ways { is_way }
 
 // One old sequence, or all the ways to type a chain that has too many to list.
@@ -256,7 +256,7 @@ pub fn report(
   changed_rows = changed(source, reduced).map(change => change.row())
   lost_rows: List<List<Text>> = lost(source, reduced)
     .map((character, before) => ["lost", character_text(character), sequence_text(before)])
-  skipped_rows: List<List<Text>> = pinning.skipped(pins, reduced)
+  skipped_rows: List<List<Text>> = skipped_strokes(pins, reduced)
     .map(stroke => ["skipped", character_text(pins[stroke]), stroke_text(stroke)])
 
   sequences = changed_rows.size.with_noun("sequence", "sequences")

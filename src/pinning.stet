@@ -1,77 +1,142 @@
-// Puts characters on the strokes that a layout's pins choose for them.
-import ./draft { Draft, is_vacant }
-import ./keymap { Keymap, Stroke, Symbol }
-import ./notation { stroke_text }
+// Chooses which of a layout's pins stay, and which give way to its required characters.
+import ./arrangement { best_arrangement, first_attempt }
+import ./compose
+import ./draft { Draft }
+import ./inheritance { Layout }
+import ./keymap { Stroke }
+import ./packing
+import ./pins { Pins, open_strokes, pinned_draft }
 import ./target { Target }
 
-pub type Pins = Map<Stroke, Char>
-
-// Orders pins by code point, and then by stroke as text.
-fn strokes_in_order(pins: Pins) -> List<Stroke> {
-  claim result.all_distinct(stroke => stroke)
-  claim every stroke: Stroke { result.has(stroke) == pins.has(stroke) }
-
-  pins.keys().sorted_by(stroke => (pins[stroke], stroke_text(stroke)))
-}
-
-pub fn all_but(pins: Pins, left_out: Stroke) -> Pins {
-  pins.filter((stroke, _) => stroke != left_out)
-}
-
-// Lists, in order, the free strokes that have a pin for one of the source's characters.
-pub fn open_strokes(draft: Draft, pins: Pins) -> List<Stroke> {
-  claim result.all_distinct(stroke => stroke)
-  claim every stroke: Stroke {
-    result.has(stroke)
-      == (draft.is_free(stroke)
-        and pins.get(stroke) is some(character)
-        and draft.source.has_character(character))
+// Returns the pins to arrange the layout with.
+pub fn chosen_pins(layout: Layout, target: Target) -> Pins {
+  claim result.is_empty()
+    or layout.required.is_empty()
+    or has_room_with_compose(layout, target, result)
+  claim identical(result, layout.pins) or any character in layout.required {
+    not first_attempt(layout, target, layout.pins).can_type(character)
   }
 
-  if pins.is_empty() { return [] }
+  if layout.pins.is_empty() or layout.required.is_empty() { return layout.pins }
+  if has_room_without_compose(layout, target, layout.pins) { return layout.pins }
 
-  free = Set.of(draft.free_strokes())
-  typable = draft.source.sequences()
-  strokes_in_order(pins.filter((stroke, character) => free.has(stroke) and typable.has(character)))
+  // A compose key makes room for pins only if the layout would be refused without it, since it
+  // mustn't change what any other sequence types. So the first choice can't even see that key.
+  bare_target = target.without_compose()
+  strokes = open_strokes(Draft(layout.keymap, bare_target), layout.pins)
+  if choose_without_compose(layout, bare_target, strokes) is some(kept) { return kept }
+  if choose_with_compose(layout, target, strokes) is some(kept) { return kept }
+
+  // No choice left room, so the layout will be refused as it would be with no pins.
+  Map()
 }
 
-// It has each pin that's on a vacant stroke, and is for one of the source's characters.
-pub spec fn honors_all_it_can(reduced: Keymap, source: Keymap, target: Target, pins: Pins) -> Bool {
-  every stroke, character in pins {
-    if is_vacant(source, target, stroke) and source.has_character(character) {
-      reduced.keys.get(stroke) == Symbol.character(character)
-    }
+// Each `choose_` function returns pins that leave room, or none if it finds no such choice.
+// `strokes` has, in order, the pins that can give way.
+
+fn choose_without_compose(layout: Layout, target: Target, strokes: [Stroke]) -> Pins? {
+  claim if result is some(kept) { has_room_without_compose(layout, target, kept) }
+
+  var kept: Pins = Map()
+  if not has_room_without_compose(layout, target, kept) { return none }
+  keep_in_order(layout.pins, strokes, edit kept, tried => {
+    counts_room_without_compose(layout, target, tried)
+  })
+
+  if not has_room_without_compose(layout, target, kept) { panic("the search counted the places") }
+  kept
+}
+
+// A pinned character opens compose sequences, so several pins may leave room where fewer don't.
+// That's why keeping no pin isn't tried first.
+fn choose_with_compose(layout: Layout, target: Target, strokes: [Stroke]) -> Pins? {
+  claim if result is some(kept) { has_room_with_compose(layout, target, kept) }
+
+  if target.compose_key is none { return none }
+  if choose_among(layout, target, layout.pins, strokes) is some(kept) { return kept }
+
+  no_pins: Pins = Map()
+  if has_room_with_compose(layout, target, no_pins) { return no_pins }
+  choose_by_chance(layout, target, strokes)
+}
+
+// Tries all of `pins` with the compose key, then all but one, and then takes them in order.
+fn choose_among(layout: Layout, target: Target, pins: Pins, strokes: [Stroke]) -> Pins? {
+  claim if result is some(kept) { has_room_with_compose(layout, target, kept) }
+
+  if has_room_with_compose(layout, target, pins) { return pins }
+  for stroke in reverse strokes {
+    others = all_but(pins, stroke)
+    if has_room_with_compose(layout, target, others) { return others }
+  }
+
+  var kept: Pins = Map()
+  keep_in_order(pins, strokes, edit kept, tried => has_room_with_compose(layout, target, tried))
+  if kept.is_empty() { none } else { kept }
+}
+
+// The last resort before a refusal. A pin that gives way may be honored anyway, if its character
+// lands on its stroke. So all the pins but one can be honored though they leave no room together.
+fn choose_by_chance(layout: Layout, target: Target, strokes: [Stroke]) -> Pins? {
+  claim if result is some(kept) { has_room_with_compose(layout, target, kept) }
+
+  // This is slow, so it's only tried if it could help. Only required characters get strokes
+  // here, and such a pin can only cost room by changing which long chains come back.
+  required = Set.of(layout.required)
+  if not strokes.any(stroke => required.has(layout.pins[stroke])) { return none }
+  has_long_chain = layout.keymap.chains.any(
+    (chain, character) => 2 < chain.size <= target.max_strokes and required.has(character)
+  )
+  if not has_long_chain { return none }
+
+  for stroke in reverse strokes {
+    others = strokes.filter(other => other != stroke)
+    kept = choose_among(layout, target, all_but(layout.pins, stroke), others) else continue
+    arranged = best_arrangement(layout, target, kept).keymap
+    if others.all(other => arranged.typed([other]) == layout.pins[other]) { return kept }
+  }
+
+  none
+}
+
+// Keeps the pin on each of `strokes` in turn, if there's room with it and those kept before it.
+// Each try goes over the whole layout, so it takes many pins at once where it can.
+fn keep_in_order(pins: Pins, strokes: [Stroke], edit kept: Pins, has_room: fn(Pins) -> Bool) {
+  claim identical(kept, old kept) or has_room(kept)
+
+  var tried = copy kept
+  for stroke in strokes { tried[stroke] = pins[stroke] }
+  if has_room(tried) {
+    kept = tried
+  } else if strokes.size > 1 {
+    keep_in_order(pins, strokes[..strokes.size / 2], edit kept, has_room)
+    keep_in_order(pins, strokes[strokes.size / 2..], edit kept, has_room)
   }
 }
 
-// Starts a draft with all that fits, and then the pins that it has free strokes for.
-pub fn pinned_draft(source: Keymap, target: Target, pins: Pins) -> Draft {
-  claim identical(result.source, source) and identical(result.target, target)
-  claim honors_all_it_can(result.reduced, source, target, pins)
-  claim if pins.is_empty() { identical(result.reduced, Draft(source, target).reduced) }
+fn all_but(pins: Pins, left_out: Stroke) -> Pins { pins.filter((stroke, _) => stroke != left_out) }
 
-  var draft = Draft(source, target)
-  strokes = open_strokes(draft, pins)
-  for at, stroke in strokes {
-    invariant every later in strokes[at..] { draft.is_free(later) }
-    invariant every done in strokes[..at] {
-      draft.reduced.keys.get(done) == Symbol.character(pins[done])
-    }
-
-    draft.add_key(stroke, :character(pins[stroke]))
+// Says whether every required character gets a place, if these pins go first.
+pub fn has_room_without_compose(layout: Layout, target: Target, pins: Pins) -> Bool {
+  claim result or any character in layout.required {
+    not first_attempt(layout, target, pins).can_type(character)
   }
 
-  draft
+  best_arrangement(layout, target, pins).shortage is none
 }
 
-// Lists, in order, the strokes that don't type what's pinned to them.
-pub fn skipped(pins: Pins, reduced: Keymap) -> List<Stroke> {
-  // Each pin either types its character or is listed, never both.
-  claim every stroke, character in pins {
-    (reduced.meaning([stroke]) == character) != result.has(stroke)
+// Gives the same answer sooner, where it can count the places and not arrange the layout.
+fn counts_room_without_compose(layout: Layout, target: Target, pins: Pins) -> Bool {
+  packing.counts_enough_places(pinned_draft(layout.keymap, target, pins), layout.required) catch _ {
+    has_room_without_compose(layout, target, pins)
   }
+}
 
-  claim result.all_distinct(stroke => stroke) and every stroke in result { pins.has(stroke) }
+// Says whether every required character gets a place or is rescued, if these pins go first.
+fn has_room_with_compose(layout: Layout, target: Target, pins: Pins) -> Bool {
+  claim result or not has_room_without_compose(layout, target, pins)
 
-  strokes_in_order(pins.filter((stroke, character) => reduced.typed([stroke]) != character))
+  arranged = best_arrangement(layout, target, pins)
+  arranged.shortage is none
+    or compose.add_key(arranged.keymap, layout, target).untypable(layout.required).is_empty()
 }

@@ -2,6 +2,7 @@ import random
 import ./helpers { layout_of, press, target_of, with_menu }
 import ./inheritance { Layout }
 import ./layout_file
+import ./pins { skipped_strokes }
 import ./porting { reduce }
 import ./samples { all_sequences, generate_with_pins }
 import ./target { Target }
@@ -154,7 +155,7 @@ test "a pin too many is skipped, even if another is honored only by chance" {
   // With γ pinned there's no room, but without its pin, γ lands on that very stroke.
   layout.pins[press("l4+a")[0]] = 'γ'
   written = reduce(layout, target)
-  expect skipped(layout.pins, written) == []
+  expect skipped_strokes(layout.pins, written) == []
 
   layout.pins[press("l3+a")[0]] = 'a'
   expect reduce(layout, target).keys == written.keys
@@ -271,7 +272,7 @@ test "one more pin refuses nothing, even after pins that say where characters la
   var strokes = press("l3+a l4+a l5+a l6+a")
   rng.shuffle(edit strokes)
   for stroke in strokes {
-    if not skipped(layout.pins, written).is_empty() { return }
+    if not skipped_strokes(layout.pins, written).is_empty() { return }
     :character(placed) = written.keys[stroke] else continue
     layout.pins[stroke] = if rng.below(3) == 0 { 'a' } else { placed }
     expect reduce(layout, target) succeeds

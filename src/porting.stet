@@ -3,14 +3,13 @@ import unicode
 import ./arrangement { best_arrangement, first_attempt, is_arranged }
 import ./compose
 import ./draft {
-  Draft, has_fitting_sequence, invents_nothing, is_full, keeps_what_fits, loses_nothing,
-  stays_within,
+  has_fitting_sequence, invents_nothing, is_full, keeps_what_fits, loses_nothing, stays_within,
 }
 import ./inheritance { Layout }
 import ./keymap { Keymap, Stroke, Symbol }
 import ./notation { character_text }
-import ./packing
-import ./pinning { Pins, honors_all_it_can, pinned_draft }
+import ./pinning { chosen_pins }
+import ./pins { honors_all_it_can }
 import ./target { Target }
 
 pub type Refusal =
@@ -86,111 +85,6 @@ fn first_stranded(source: Keymap, target: Target) -> (Char, Stroke)? {
   }
 
   none
-}
-
-// Says whether the required characters can all be typed, if these pins go first.
-fn has_room(layout: Layout, target: Target, pins: Pins) -> Bool {
-  claim result or any character in layout.required {
-    not first_attempt(layout, target, pins).can_type(character)
-  }
-
-  arranged = best_arrangement(layout, target, pins)
-  arranged.shortage is none
-    or compose.add_key(arranged.keymap, layout, target).untypable(layout.required).is_empty()
-}
-
-// The same, but quicker where it can count the places and not arrange the layout.
-fn would_have_room(layout: Layout, target: Target, pins: Pins) -> Bool {
-  if target.compose_key is not none { return has_room(layout, target, pins) }
-  packing.counts_enough_places(pinned_draft(layout.keymap, target, pins), layout.required) catch _ {
-    has_room(layout, target, pins)
-  }
-}
-
-// Keeps the pin on each of `strokes` in turn, unless the required characters would then have no
-// room. Each try goes over the whole layout, so it takes many pins at once where it can.
-fn keep_pins(layout: Layout, target: Target, strokes: [Stroke], edit kept: Pins) {
-  claim target.compose_key is none or identical(kept, old kept) or has_room(layout, target, kept)
-
-  var tried = copy kept
-  for stroke in strokes { tried[stroke] = layout.pins[stroke] }
-  if would_have_room(layout, target, tried) {
-    kept = tried
-  } else if strokes.size > 1 {
-    keep_pins(layout, target, strokes[..strokes.size / 2], edit kept)
-    keep_pins(layout, target, strokes[strokes.size / 2..], edit kept)
-  }
-}
-
-// Chooses among `pins` if only a compose key makes room. Those on `strokes` can give way.
-// A pinned character opens compose sequences, so several pins may leave room where fewer don't.
-fn pins_with_compose(layout: Layout, target: Target, pins: Pins, strokes: [Stroke]) -> Pins {
-  proved require target.compose_key is not none
-  claim result.is_empty() or has_room(layout, target, result)
-
-  if has_room(layout, target, pins) { return pins }
-  for stroke in reverse strokes {
-    others = pinning.all_but(pins, stroke)
-    if has_room(layout, target, others) { return others }
-  }
-
-  var kept: Pins = Map()
-  keep_pins(layout, target, strokes, edit kept)
-  kept
-}
-
-// The last resort before a refusal. A pin that gives way may be honored anyway, if its character
-// lands on its stroke. So all the pins but one can be honored though they leave no room together.
-fn pins_by_chance(layout: Layout, target: Target, strokes: [Stroke]) -> Pins {
-  proved require target.compose_key is not none
-  claim result.is_empty() or has_room(layout, target, result)
-
-  // This is slow, so it's only tried if it could help. Only required characters get strokes
-  // here, and such a pin can only cost room by changing which long chains come back.
-  required = Set.of(layout.required)
-  if not strokes.any(stroke => required.has(layout.pins[stroke])) { return Map() }
-  has_long_chain = layout.keymap.chains.any(
-    (chain, character) => 2 < chain.size <= target.max_strokes and required.has(character)
-  )
-  if not has_long_chain { return Map() }
-
-  for stroke in reverse strokes {
-    others = strokes.filter(other => other != stroke)
-    kept = pins_with_compose(layout, target, pinning.all_but(layout.pins, stroke), others)
-    if kept.is_empty() { continue }
-    arranged = best_arrangement(layout, target, kept).keymap
-    if others.all(other => arranged.typed([other]) == layout.pins[other]) { return kept }
-  }
-
-  Map()
-}
-
-// Leaves out the pins that have to give way to required characters.
-fn chosen_pins(layout: Layout, target: Target) -> Pins {
-  claim result.is_empty() or layout.required.is_empty() or has_room(layout, target, result)
-  claim identical(result, layout.pins) or any character in layout.required {
-    not first_attempt(layout, target, layout.pins).can_type(character)
-  }
-
-  if layout.pins.is_empty() or layout.required.is_empty() { return layout.pins }
-  bare_target = target.without_compose()
-  if has_room(layout, bare_target, layout.pins) { return layout.pins }
-
-  // A compose key makes room for pins only if the layout would be refused without it, since it
-  // mustn't change what any other sequence types.
-  strokes = pinning.open_strokes(Draft(layout.keymap, bare_target), layout.pins)
-  var kept: Pins = Map()
-  if has_room(layout, bare_target, kept) {
-    keep_pins(layout, bare_target, strokes, edit kept)
-    if not has_room(layout, bare_target, kept) { panic("the search counted the places") }
-  } else if target.compose_key is not none {
-    kept = pins_with_compose(layout, target, layout.pins, strokes)
-    if kept.is_empty() and not has_room(layout, target, kept) {
-      kept = pins_by_chance(layout, target, strokes)
-    }
-  }
-
-  kept
 }
 
 pub fn reduce(layout: Layout, target: Target) -> Keymap {
@@ -399,7 +293,7 @@ pub fn compose_key_only_adds(layout: Layout, target: Target) -> ProofOnly<Bool> 
   prove identical(bare_target.without_compose(), bare_target)
 
   without = reduce(layout, bare_target) catch _ { return proof_only(true) }
-  prove has_room(layout, bare_target, chosen_pins(layout, bare_target))
+  prove pinning.has_room_without_compose(layout, bare_target, chosen_pins(layout, bare_target))
   prove identical(chosen_pins(layout, target), chosen_pins(layout, bare_target))
   spec arranged = best_arrangement(layout, bare_target, chosen_pins(layout, target))
   prove identical(arranged, best_arrangement(layout, target, chosen_pins(layout, target)))
