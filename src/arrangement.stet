@@ -33,7 +33,7 @@ fn arrange(layout: Layout, target: Target, pins: Pins, first_chains: Map<Char, C
 
   var draft = pinned_draft(layout.keymap, target, pins)
   relocation.bring_back_all(edit draft, first_chains)
-  relocation.relocate(edit draft, layout.required + layout.preferred)
+  relocation.relocate(edit draft, layout.listed())
   draft.reduced
 }
 

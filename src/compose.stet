@@ -106,7 +106,7 @@ fn table_for(arranged: Keymap, layout: Layout, sequences: Sequences) -> Table {
   usable = layout.compose_lines.filter(
     (sequence, character) => sequences.has(sequence) and typable.has(character)
   )
-  lost = priority.rescue_order(layout.keymap, arranged, layout.required + layout.preferred)
+  lost = priority.rescue_order(layout.keymap, arranged, layout.listed())
   rescued = Set.of(lost.first_items(sequences.count()))
   table = compose_table.assign(sequences, usable, rescued)
   prove if lost.size > sequences.count() { is_all_needed(table, sequences, arranged) } by {

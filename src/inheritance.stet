@@ -1,17 +1,22 @@
 // Combines a layout file with its ancestors.
+import ./compose_table { Table }
 import ./keymap { Keymap, Stroke, Symbol }
 import ./layout_file { LayoutFile, Range }
 import ./notation { chain_text, mistake }
+import ./pins { Pins }
 import ./precedence { has_parents_first, is_lineage }
 
 // Each list has its most important character first.
 pub data Layout {
   keymap: Keymap,
   required: List<Char>,
-  preferred: List<Char>,                 // Only those that the source can type.
-  compose_lines: Map<List<Char>, Char>,  // These are for the target. The source doesn't type them.
-  pins: Map<Stroke, Char>,               // So are these.
+  preferred: List<Char>,  // Only those that the source can type.
+  compose_lines: Table,   // These are for the target. The source doesn't type them.
+  pins: Pins,             // So are these.
 }
+
+// The characters that go ahead of all others, in order.
+pub fn Layout.listed(self) -> List<Char> { @required + @preferred }
 
 spec fn has_heir(files: Map<Text, LayoutFile>, names: [Text], ancestor: Text) -> Bool {
   any heir in names { files.get(heir) is some(file) and file.parents.has(ancestor) }
@@ -73,7 +78,7 @@ fn lineage(files: Map<Text, LayoutFile>, name: Str) -> List<Text> {
   order.keys()
 }
 
-// For each stroke or chain, lists the files that mention it.
+// For each stroke, chain, compose line or pin, lists the files that mention it.
 fn rivals_by_key<K: Key + Copy + Owned, V: Copy + Owned>(
   names: [Text],
   lines: Map<Text, Map<K, V>>,

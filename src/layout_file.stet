@@ -25,6 +25,21 @@ pub data LayoutFile {
   preferred: List<Range> = [],  // These may be far wider than what any layout types.
 }
 
+// A file may repeat a result, but can't give a second one. `describe` names the key in that
+// mistake.
+fn set_result<K: Key + Copy + Owned, V: Copy + Owned + Equal>(
+  edit results: Map<K, V>,
+  take key: K,
+  take value: V,
+  describe: fn(K) -> Text,
+) {
+  if results.get(key) is some(earlier) and earlier != value {
+    fail mistake("{describe(key)} already has another result in this file")
+  }
+
+  results[key] = value
+}
+
 fn LayoutFile.read_key(edit self, words: [Str], layers: [Layer]) {
   if words.size < 2 {
     fail mistake("expected a key's name, and then what it types")
@@ -38,11 +53,7 @@ fn LayoutFile.read_key(edit self, words: [Str], layers: [Layer]) {
     if cell == "--" { continue }
     stroke = Stroke { layer: layers[column], key }
     symbol: Symbol? = if cell == "none" { none } else { notation.parse_symbol(cell) }
-    if @keys.get(stroke) is some(earlier) and earlier != symbol {
-      fail mistake("{notation.stroke_text(stroke)} already has another result in this file")
-    }
-
-    @keys[stroke] = symbol
+    set_result(edit @keys, stroke, symbol, notation.stroke_text)
   }
 }
 
@@ -54,12 +65,7 @@ fn LayoutFile.read_chain(edit self, words: [Str]) {
   [.., "->", last] = words else fail mistake("expected a chain such as: dead:acute e -> é")
   symbols = words[..words.size - 2].map(notation.parse_symbol)
   chain = Chain.of(symbols) else fail mistake("a chain is a dead key and at least one more symbol")
-  character = parse_result(last)
-  if @chains.get(chain) is some(earlier) and earlier != character {
-    fail mistake("{notation.chain_text(chain)} already has another result in this file")
-  }
-
-  @chains[chain] = character
+  set_result(edit @chains, chain, parse_result(last), key => notation.chain_text(key))
 }
 
 fn LayoutFile.read_compose(edit self, words: [Str]) {
@@ -71,24 +77,16 @@ fn LayoutFile.read_compose(edit self, words: [Str]) {
     :dead(_) => fail mistake("a compose sequence can't have a dead key")
   })
 
-  character = parse_result(last)
-  if @compose_lines.get(sequence) is some(earlier) and earlier != character {
-    fail mistake("compose {notation.chain_text(symbols)} already has another result in this file")
-  }
-
-  @compose_lines[sequence] = character
+  set_result(edit @compose_lines, sequence, parse_result(last), _ => {
+    "compose {notation.chain_text(symbols)}"
+  })
 }
 
 fn LayoutFile.read_pin(edit self, words: [Str]) {
   [first, "->", last] =
     words else fail mistake("expected a pin of one stroke, such as: altgr+e -> ę")
   stroke = notation.parse_stroke(first)
-  character = parse_result(last)
-  if @pins.get(stroke) is some(earlier) and earlier != character {
-    fail mistake("pin {notation.stroke_text(stroke)} already has another result in this file")
-  }
-
-  @pins[stroke] = character
+  set_result(edit @pins, stroke, parse_result(last), key => "pin {notation.stroke_text(key)}")
 }
 
 // The word is a character, or a range such as a..z.

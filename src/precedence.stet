@@ -1,6 +1,7 @@
-// Which file decides a stroke or a chain, when several in a family mention it.
+// Which file decides an entry, when several in a family mention it. An entry is a stroke, a chain,
+// a compose line or a pin.
 //
-// No one order of the files would do for every stroke, since a file can override an ancestor in one
+// No one order of the files would do for every entry, since a file can override an ancestor in one
 // parent and be overridden by it in another. So each layout chooses among its parents' answers.
 import ./layout_file { LayoutFile }
 
@@ -16,7 +17,7 @@ pub spec fn is_lineage(files: Map<Text, LayoutFile>, names: [Text]) -> Bool {
     and every at, name in names { not names[..at].has(name) }
 }
 
-// Where one layout gets a stroke or a chain from.
+// Where one layout gets an entry from.
 data Origin {
   author: Text? = none,      // The file whose line it follows.
   known: Set<Text> = Set(),  // Each file that mentions it, among the layout and its ancestors.
@@ -83,7 +84,7 @@ spec fn is_settled(
     and is_origin(found[name], name, rivals.has(name), file.parents.map(parent => found[parent]))
 }
 
-// `rivals` are the files in the lineage that mention the stroke or the chain.
+// `rivals` are the files in the lineage that mention the entry.
 fn origins(files: Map<Text, LayoutFile>, lineage: [Text], rivals: [Text]) -> Map<Text, Origin> {
   proved require is_lineage(files, lineage)
   claim every name in lineage { is_settled(files, result, rivals, name) }

@@ -7,7 +7,7 @@ import ./target { Target }
 fn places_of(characters: Str, text: Str, target: Target) -> Text {
   layout = layout_of("layers plain shift fn fn+shift meta\n{text}")
   var draft = Draft(layout.keymap, target)
-  relocate(edit draft, layout.required + layout.preferred)
+  relocate(edit draft, layout.listed())
   found = draft.reduced.sequences()
   characters.chars
     .map(
