@@ -60,10 +60,12 @@ pub spec fn is_vacant(source: Keymap, target: Target, stroke: Stroke) -> Bool {
   }
 }
 
+spec fn is_free_stroke(reduced: Keymap, source: Keymap, target: Target, stroke: Stroke) -> Bool {
+  is_offered(source, target, stroke) and not reduced.keys.has(stroke)
+}
+
 pub spec fn has_no_free_stroke(reduced: Keymap, source: Keymap, target: Target) -> Bool {
-  every stroke: Stroke {
-    not is_offered(source, target, stroke) or reduced.keys.has(stroke)
-  }
+  every stroke: Stroke { not is_free_stroke(reduced, source, target, stroke) }
 }
 
 // The compose key opens no pairs.
@@ -114,14 +116,18 @@ pub type Draft {
   pub readonly source: read Keymap,
   pub readonly target: read Target,
   pub readonly reduced: Keymap,
+  pub readonly free_strokes: List<Stroke>,  // These are kept, since every turn asks for them.
 }
   claim keeps_what_fits(@reduced, @source, @target)
   claim stays_within(@reduced, @target)
   claim invents_nothing(@reduced, @source, @target)
   claim @reduced.can_type_its_chains()
+  claim every stroke: Stroke {
+    @free_strokes.has(stroke) == is_free_stroke(@reduced, @source, @target, stroke)
+  }
 
 pub spec fn Draft.is_free(self, stroke: Stroke) -> Bool {
-  is_offered(@source, @target, stroke) and not @reduced.keys.has(stroke)
+  is_free_stroke(@reduced, @source, @target, stroke)
 }
 
 pub spec fn Draft.extends(self, earlier: Draft) -> Bool {
@@ -158,6 +164,46 @@ fn chain_fits(target: Target, kept: Keymap, chain: [Symbol]) -> Bool {
   chain.size <= target.max_strokes and kept.has_symbols(chain)
 }
 
+// A key that the source doesn't use at all isn't offered, since its user's keyboard may lack it.
+// Nor is the space bar, which people often press before they've let go of a modifier.
+fn find_free_strokes(reduced: Keymap, source: Keymap, target: Target) -> List<Stroke> {
+  claim every stroke: Stroke {
+    result.has(stroke) == is_free_stroke(reduced, source, target, stroke)
+  }
+
+  var used_keys = Set.of(source.keys.map((stroke, _) => stroke.key))
+  prove every used, _ in source.keys { used_keys.has(used.key) }
+  if used_keys.has("space") {
+    used_keys.swap_remove("space")
+  } else {
+    used_keys.retain(key => source.typed([Stroke { layer: [], key }]) != ' ')
+  }
+
+  prove every key: Text { used_keys.has(key) == is_ordinary_key(source, key) }
+
+  var free = List<Stroke>()
+  for at, layer in target.layers {
+    invariant every stroke: Stroke {
+      free.has(stroke)
+        == (is_free_stroke(reduced, source, target, stroke)
+          and target.layers[..at].has(stroke.layer))
+    }
+
+    for key, _ in target.keys {
+      invariant every seen: Stroke {
+        is_done =
+          target.layers[..at].has(seen.layer) or (seen.layer == layer and not _rest.has(seen.key))
+        free.has(seen) == (is_free_stroke(reduced, source, target, seen) and is_done)
+      }
+
+      stroke = Stroke { layer, key }
+      if used_keys.has(key) and not reduced.keys.has(stroke) { free.push(stroke) }
+    }
+  }
+
+  free
+}
+
 pub fn Draft.new(source: Keymap, target: Target) -> Draft {
   claim identical(result.source, source) and identical(result.target, target)
   claim every stroke: Stroke { result.is_free(stroke) == is_vacant(source, target, stroke) }
@@ -176,7 +222,7 @@ pub fn Draft.new(source: Keymap, target: Target) -> Draft {
     if chain_fits(target, kept, chain) { reduced.add_chain(chain, character) }
   }
 
-  Draft { source, target, reduced }
+  Draft { source, target, free_strokes: find_free_strokes(reduced, source, target), reduced }
 }
 
 pub fn Draft.add_key(edit self, stroke: Stroke, symbol: Symbol) {
@@ -186,6 +232,7 @@ pub fn Draft.add_key(edit self, stroke: Stroke, symbol: Symbol) {
   claim every chain: List<Symbol> { @can_add_chain(chain) == (old self).can_add_chain(chain) }
 
   @reduced.add_key(stroke, symbol)
+  @free_strokes.retain(other => other != stroke)
 }
 
 pub fn Draft.can_add_chain(self, chain: [Symbol]) -> Bool {
@@ -200,40 +247,4 @@ pub fn Draft.add_chain(edit self, chain: Chain, character: Char) {
   claim identical(@reduced.keys, old @reduced.keys)
 
   @reduced.add_chain(chain, character)
-}
-
-// A key that the source doesn't use at all isn't offered, since its user's keyboard may lack it.
-// Nor is the space bar, which people often press before they've let go of a modifier.
-pub fn Draft.free_strokes(self) -> List<Stroke> {
-  claim every stroke: Stroke { result.has(stroke) == @is_free(stroke) }
-
-  var used_keys = Set.of(@source.keys.map((stroke, _) => stroke.key))
-  prove every used, _ in @source.keys { used_keys.has(used.key) }
-  if used_keys.has("space") {
-    used_keys.swap_remove("space")
-  } else {
-    used_keys.retain(key => @source.typed([Stroke { layer: [], key }]) != ' ')
-  }
-
-  prove every key: Text { used_keys.has(key) == is_ordinary_key(@source, key) }
-
-  var free = List<Stroke>()
-  for at, layer in @target.layers {
-    invariant every stroke: Stroke {
-      free.has(stroke) == (@is_free(stroke) and @target.layers[..at].has(stroke.layer))
-    }
-
-    for key, _ in @target.keys {
-      invariant every seen: Stroke {
-        is_done =
-          @target.layers[..at].has(seen.layer) or (seen.layer == layer and not _rest.has(seen.key))
-        free.has(seen) == (@is_free(seen) and is_done)
-      }
-
-      stroke = Stroke { layer, key }
-      if used_keys.has(key) and not @reduced.keys.has(stroke) { free.push(stroke) }
-    }
-  }
-
-  free
 }

@@ -62,7 +62,7 @@ fn Search.new(draft: Draft, required: [Char], steps_left: Int) -> Search {
     0
   }
 
-  free_strokes = draft.free_strokes().size
+  free_strokes = draft.free_strokes.size
   Search {
     routes,
     needy,

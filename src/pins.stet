@@ -26,7 +26,7 @@ pub fn open_strokes(draft: Draft, pins: Pins) -> List<Stroke> {
 
   if pins.is_empty() { return [] }
 
-  free = Set.of(draft.free_strokes())
+  free = Set.of(draft.free_strokes)
   typable = draft.source.sequences()
   strokes_in_order(pins.filter((stroke, character) => free.has(stroke) and typable.has(character)))
 }

@@ -86,7 +86,7 @@ pub fn best_stroke(draft: Draft, wish: Wish, later: [Homeless]) -> Stroke? {
     has_no_free_stroke(draft.reduced, draft.source, draft.target)
   }
 
-  free = draft.free_strokes()
+  free = draft.free_strokes
   rivals = later.first_items(free.size)
   var demand = Map<Text, Int>()  // It's higher for a key that's wanted sooner.
   open_keys = Set.of(free.map(stroke => stroke.key))
@@ -166,5 +166,5 @@ pub fn count_free(draft: Draft) -> Int {
   symbols = draft.reduced.symbols()
   dead_keys = symbols.filter(symbol => symbol is :dead(_))
   pairs = dead_keys.sum(dead_key => symbols.count(next => draft.can_add_chain([dead_key, next])))
-  draft.free_strokes().size + pairs
+  draft.free_strokes.size + pairs
 }

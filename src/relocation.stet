@@ -63,7 +63,7 @@ fn place_by_own_chain(edit draft: Draft, homeless: Homeless, later: [Homeless]) 
   claim if result { draft.reduced.has_character(homeless.character) }
 
   chain = own_chain(draft, homeless) else return false
-  if missing_symbols(draft, chain).size > draft.free_strokes().size { return false }
+  if missing_symbols(draft, chain).size > draft.free_strokes.size { return false }
 
   bring_back(edit draft, chain, homeless.character, later)
   true
@@ -125,7 +125,7 @@ fn make_room(edit draft: Draft, needy: [Homeless]) {
   dead_keys.retain(symbol => symbol is :dead(_) and not draft.reduced.has_symbol(symbol))
   dead_keys.sort_by(dead_key => -needy.count(homeless => homeless.is_made_with(dead_key)))
   for dead_key in dead_keys {
-    if draft.free_strokes().is_empty() or places.count_free(draft) >= needy.size { return }
+    if draft.free_strokes.is_empty() or places.count_free(draft) >= needy.size { return }
     move_symbol(edit draft, dead_key, needy)
   }
 }
@@ -158,20 +158,18 @@ fn follow_dead_keys(edit draft: Draft, edit waiting: List<Homeless>, tier: Tier)
   proved require is_queue(waiting, draft)
   claim draft.extends(old draft) and is_queue(waiting, draft)
 
-  var followed = Set<Char>(), free_count = draft.free_strokes().size
+  var followed = Set<Char>()
   for turn, homeless in waiting {
     invariant draft.extends(old draft)
     invariant every character in followed { draft.reduced.has_character(character) }
 
     if homeless.tier != tier or not homeless.can_follow_dead_key { break }
-    chain = own_chain(draft, homeless) else continue
-    if missing_symbols(draft, chain).size > free_count { continue }
-
     spec earlier = draft.reduced
-    bring_back(edit draft, chain, homeless.character, waiting[turn + 1..])
+    if place_by_own_chain(edit draft, homeless, waiting[turn + 1..]) {
+      followed.add(homeless.character)
+    }
+
     proof keymap.keeps_characters(earlier, draft.reduced)
-    followed.add(homeless.character)
-    free_count = draft.free_strokes().size
   }
 
   proof keymap.keeps_characters(old draft.reduced, draft.reduced)

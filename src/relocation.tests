@@ -137,7 +137,7 @@ test "a letter goes on a key that it resembles if any has room, in any order of 
   target = target_of(keys, 1)
   var draft = Draft(layout.keymap, target)
   relocate(edit draft, layout.preferred)
-  if draft.free_strokes().is_empty() { return }
+  if draft.free_strokes.is_empty() { return }
 
   places = draft.reduced.sequences()
   for (moved, letter) in [('á', 'a'), ('é', 'e'), ('ž', 'z')] {
