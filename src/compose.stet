@@ -1,6 +1,8 @@
 // Adds a compose key to an arranged layout, to rescue the characters that it would lose.
 import ./compose_table { Sequences, Table }
-import ./draft { invents_nothing, is_full, keeps_what_fits, loses_nothing, stays_within }
+import ./draft {
+  has_no_free_pair, invents_nothing, is_full, keeps_what_fits, loses_nothing, stays_within,
+}
 import ./inheritance { Layout }
 import ./keymap { Keymap, Stroke, Symbol }
 import ./priority
@@ -148,6 +150,7 @@ pub fn add_key(take arranged: Keymap, layout: Layout, target: Target) -> Keymap 
 
   dead_key = unused_dead_key(layout.keymap)
   reduced = with_table(arranged, stroke, dead_key, table)
+  prove if has_no_free_pair(arranged, target) { has_no_free_pair(reduced, target) }
   prove every strokes: List<Stroke> {
     follows_table(reduced, arranged, target, sequences, table, strokes)
   } by {

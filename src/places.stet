@@ -2,7 +2,7 @@
 import unicode
 import ./draft { Draft, has_no_free_pair, has_no_free_stroke }
 import ./keymap { Chain, Stroke, Symbol }
-import ./priority { Homeless }
+import ./priority { Homeless, Turn }
 import ./resemblance
 
 pub data Wish {
@@ -80,7 +80,7 @@ fn awaited_key(draft: Draft, homeless: Homeless, open_keys: Set<Text>) -> Text? 
 }
 
 // `later` holds the characters that are still waiting, whose keys are left for them if possible.
-pub fn best_stroke(draft: Draft, wish: Wish, later: [Homeless]) -> Stroke? {
+pub fn best_stroke(draft: Draft, wish: Wish, later: [Turn]) -> Stroke? {
   claim if result is some(found) { draft.is_free(found) }
   claim if result is none {
     has_no_free_stroke(draft.reduced, draft.source, draft.target)

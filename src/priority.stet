@@ -10,15 +10,25 @@ pub type Tier = listed | ascii | other
 pub data Homeless {
   character: Char,
   tier: Tier,
-  rank: Int,                  // Where it's first listed. It's the same for all that aren't.
-  sequence: List<Stroke>,     // The easiest way that the source has to type it.
-  chains: List<Chain>,        // Those of the source's chains that can be typed, and make it.
-  can_follow_dead_key: Bool,  // It's unlisted, had no stroke, and needs only dead keys to move.
+  rank: Int,               // Where it's first listed. It's the same for all that aren't.
+  sequence: List<Stroke>,  // The easiest way that the source has to type it.
+  chains: List<Chain>,     // Those of the source's chains that can be typed, and make it.
   lookalikes: List<Char>,
 }
 
 pub fn Homeless.is_made_with(self, symbol: Symbol) -> Bool {
   @chains.any(chain => chain.has(symbol))
+}
+
+// A character may have two turns, so they share what's known of it.
+pub type Turn = Frozen<Homeless>
+
+pub spec fn has_turn(turns: [Turn], character: Char) -> Bool {
+  any turn in turns { turn.character == character }
+}
+
+pub spec fn are_from(source: Keymap, turns: [Turn]) -> Bool {
+  every turn in turns { source.has_character(turn.character) }
 }
 
 fn tier_of(character: Char, is_listed: Bool) -> Tier {
@@ -47,58 +57,81 @@ pub fn lacks_only_dead_keys(draft: Draft, chain: Chain) -> Bool {
 }
 
 // `listed` has the required characters and then the preferred ones. They come first, in that order.
-pub fn queue(draft: Draft, listed: [Char]) -> List<Homeless> {
-  claim every homeless in result { draft.source.has_character(homeless.character) }
+// In the other tiers, what was easier to type comes first, and then the lower code point.
+pub fn queue(draft: Draft, listed: [Char]) -> List<Turn> {
+  claim are_from(draft.source, result)
 
   // Nothing that needs a place is left out.
   claim every character: Char {
     if draft.source.has_character(character) and not draft.reduced.has_character(character) {
-      any homeless in result { homeless.character == character }
+      has_turn(result, character)
     }
   }
 
   ranks = ranks_in(listed)
   kept = draft.reduced.sequences()
   var source_chains = chains_by_character(draft.source)
-  var waiting = List<Homeless>()
+  var waiting = List<Turn>()
   sequences = draft.source.sequences()
   for character, sequence in sequences {
     // Each character that has been looked at is either kept or waiting.
     invariant every done, _ in sequences {
-      _rest.has(done) or kept.has(done) or any homeless in waiting { homeless.character == done }
+      _rest.has(done) or kept.has(done) or has_turn(waiting, done)
     }
 
     if kept.has(character) { continue }
     tier = tier_of(character, ranks.has(character))
     chains = source_chains.swap_remove(character) else []
     rank = ranks.get(character) else listed.size
-    can_follow_dead_key = tier != :listed
-      and sequence.size > 1
-      and chains.any(chain => lacks_only_dead_keys(draft, chain))
     lookalikes = resemblance.lookalikes(character)
-    waiting.push(Homeless {
-      character,
-      tier,
-      rank,
-      sequence,
-      chains,
-      can_follow_dead_key,
-      lookalikes,
-    })
+    waiting.push(Frozen.of(Homeless { character, tier, rank, sequence, chains, lookalikes }))
   }
 
-  put_in_order(edit waiting)
+  waiting.sort_by(
+    homeless => (Int(homeless.tier), homeless.rank, effort(homeless.sequence), homeless.character)
+  )
   waiting
 }
 
+// One tier's turns. Each list is in the queue's order.
+pub data Round {
+  early: List<Turn>,     // These go first, but only to get their own chains back.
+  ordinary: List<Turn>,  // Then the whole tier goes, except for those that did get one back.
+}
+
+// Lists the tier's characters in the order of their first turns.
+pub fn Round.first_turns(self) -> List<Turn> {
+  early = Set.of(@early.map(turn => turn.character))
+  @early + @ordinary.filter(turn => not early.has(turn.character))
+}
+
 // What can follow a dead key goes early, since a single stroke then brings back many characters.
-// But once a tier has `tried` that, those of it that are left wait their turn.
-pub fn put_in_order(edit waiting: List<Homeless>, tried: Tier? = none) {
-  waiting.sort_by(homeless => {
-    goes_early = homeless.can_follow_dead_key and homeless.tier != tried
-    cost = (not goes_early, effort(homeless.sequence))
-    (Int(homeless.tier), homeless.rank, cost, homeless.character)
-  })
+fn goes_early(draft: Draft, homeless: Homeless) -> Bool {
+  homeless.tier != :listed
+    and homeless.sequence.size > 1
+    and homeless.chains.any(chain => lacks_only_dead_keys(draft, chain))
+}
+
+// Sets the order of all the turns, with a round for each tier that needs places.
+pub fn rounds(draft: Draft, listed: [Char]) -> List<Round> {
+  claim every round in result {
+    are_from(draft.source, round.early) and are_from(draft.source, round.ordinary)
+  }
+
+  // Whatever needs a place has an ordinary turn.
+  claim every character: Char {
+    if draft.source.has_character(character) and not draft.reduced.has_character(character) {
+      any round in result { has_turn(round.ordinary, character) }
+    }
+  }
+
+  waiting = queue(draft, listed)
+  Tier.all
+    .map(tier => {
+      ordinary = waiting.filter(turn => turn.tier == tier)
+      Round { early: ordinary.filter(turn => goes_early(draft, turn)), ordinary }
+    })
+    .filter(round => not round.ordinary.is_empty())
 }
 
 // Lists the characters that `arranged` loses, in the order that a compose key rescues them.

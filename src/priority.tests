@@ -1,9 +1,15 @@
 import ./helpers { layout_of, target_of }
 
-fn order(text: Str, listed: Str) -> List<Char> {
+fn rounds_of(text: Str, listed: Str) -> List<Round> {
   source = layout_of(text).keymap
   target = target_of("a b c", 2)
-  queue(Draft(source, target), listed.char_list()).map(homeless => homeless.character)
+  rounds(Draft(source, target), listed.char_list())
+}
+
+fn characters_of(turns: [Turn]) -> List<Char> { turns.map(turn => turn.character) }
+
+fn order(text: Str, listed: Str) -> List<Char> {
+  rounds_of(text, listed).flat_map(round => characters_of(round.first_turns()))
 }
 
 const sample = "layers plain fn fn+shift\nkey a a ä Ä\nkey b b ß @\nkey c c a ©"
@@ -19,6 +25,13 @@ test "listed characters come before those, by where each is first listed" {
 test "what can follow a dead key comes after ASCII, and before what needs a stroke of its own" {
   chains = "key d -- dead:x\nchain dead:x c -> č\nchain dead:x a c -> ć\nchain dead:x ä -> ǟ"
   expect order("{sample}\n{chains}", "") == "@čßä©Äǟć".char_list()
+}
+
+test "a character that goes early keeps its ordinary turn, and a listed one has only that" {
+  text = "{sample}\nkey d -- dead:x\nchain dead:x c -> č\nchain dead:x a -> á"
+  found = rounds_of(text, "á")
+  expect found.flat_map(round => characters_of(round.early)) == ['č']
+  expect found.flat_map(round => characters_of(round.ordinary)) == "á@ßä©Äč".char_list()
 }
 
 test "a compose key rescues the listed, ASCII and the rest, by strokes but not by modifiers" {

@@ -1,10 +1,11 @@
-// Gives new places to the characters that don't fit, in order of priority.
+// Gives new places to the characters that don't fit, in the order that priority.rounds sets.
+// Throughout, `later` has the turns still to come, whose keys are left for them if possible.
 import ./draft { Draft, has_no_free_pair, has_no_free_stroke, is_full, loses_nothing }
 import ./keymap { Chain, Symbol }
 import ./places
-import ./priority { Homeless, Tier }
+import ./priority { Homeless, Round, Turn, are_from }
 
-fn move_symbol(edit draft: Draft, symbol: Symbol, later: [Homeless]) {
+fn move_symbol(edit draft: Draft, symbol: Symbol, later: [Turn]) {
   proved require draft.target.has_dead_keys()
   claim draft.extends(old draft)
   claim draft.reduced.has_symbol(symbol)
@@ -22,7 +23,7 @@ fn missing_symbols(draft: Draft, chain: Chain) -> Set<Symbol> {
 }
 
 // Adds one of the source's chains. There have to be free strokes for the symbols that it lacks.
-fn bring_back(edit draft: Draft, chain: Chain, character: Char, later: [Homeless]) {
+fn bring_back(edit draft: Draft, chain: Chain, character: Char, later: [Turn]) {
   proved require draft.can_add_chain(chain), draft.source.has_character(character)
   claim draft.extends(old draft)
   claim draft.reduced.has_character(character)
@@ -57,7 +58,7 @@ fn own_chain(draft: Draft, homeless: Homeless) -> Chain? {
 }
 
 // Returns false if no chain can be brought back.
-fn place_by_own_chain(edit draft: Draft, homeless: Homeless, later: [Homeless]) -> Bool {
+fn place_by_own_chain(edit draft: Draft, homeless: Homeless, later: [Turn]) -> Bool {
   proved require draft.source.has_character(homeless.character)
   claim draft.extends(old draft)
   claim if result { draft.reduced.has_character(homeless.character) }
@@ -69,7 +70,7 @@ fn place_by_own_chain(edit draft: Draft, homeless: Homeless, later: [Homeless]) 
   true
 }
 
-fn place_on_stroke(edit draft: Draft, homeless: Homeless, later: [Homeless]) -> Bool {
+fn place_on_stroke(edit draft: Draft, homeless: Homeless, later: [Turn]) -> Bool {
   proved require draft.source.has_character(homeless.character)
   claim draft.extends(old draft)
   claim if result {
@@ -98,7 +99,7 @@ fn place_on_pair(edit draft: Draft, homeless: Homeless) -> Bool {
 }
 
 // Returns false if there's no place left.
-fn place(edit draft: Draft, homeless: Homeless, later: [Homeless]) -> Bool {
+fn place(edit draft: Draft, homeless: Homeless, later: [Turn]) -> Bool {
   proved require draft.source.has_character(homeless.character)
   claim draft.extends(old draft)
   claim if result {
@@ -116,7 +117,7 @@ fn place(edit draft: Draft, homeless: Homeless, later: [Homeless]) -> Bool {
 
 // A stroke holds one character, but a dead key on it opens a pair for every symbol. So while there
 // are too few places, dead keys get the free strokes before any character can use them up.
-fn make_room(edit draft: Draft, needy: [Homeless]) {
+fn make_room(edit draft: Draft, needy: [Turn]) {
   claim draft.extends(old draft)
 
   if not draft.target.has_dead_keys() { return }
@@ -143,70 +144,71 @@ fn restore_chains(edit draft: Draft) {
   }
 }
 
-// `waiting` has only the source's characters, and among them all that the draft lacks.
-spec fn is_queue(waiting: [Homeless], draft: Draft) -> Bool {
-  (every homeless in waiting { draft.source.has_character(homeless.character) })
-    and every character: Char {
-      if draft.source.has_character(character) and not draft.reduced.has_character(character) {
-        any homeless in waiting { homeless.character == character }
-      }
-    }
+spec fn are_placed(draft: Draft, turns: [Turn]) -> Bool {
+  every turn in turns { draft.reduced.has_character(turn.character) }
 }
 
-// Those at the front of the queue went early to get their own chains back, and get no other place.
-fn follow_dead_keys(edit draft: Draft, edit waiting: List<Homeless>, tier: Tier) {
-  proved require is_queue(waiting, draft)
-  claim draft.extends(old draft) and is_queue(waiting, draft)
+// Returns the characters that got their own chains back.
+fn take_early_turns(edit draft: Draft, round: Round, later: [Turn]) -> Set<Char> {
+  proved require are_from(draft.source, round.early)
+  claim draft.extends(old draft)
+  claim every character in result { draft.reduced.has_character(character) }
 
-  var followed = Set<Char>()
-  for turn, homeless in waiting {
+  in_line = round.first_turns() + later
+  var placed = Set<Char>()
+  for at, turn in round.early {
     invariant draft.extends(old draft)
-    invariant every character in followed { draft.reduced.has_character(character) }
+    invariant every character in placed { draft.reduced.has_character(character) }
 
-    if homeless.tier != tier or not homeless.can_follow_dead_key { break }
     spec earlier = draft.reduced
-    if place_by_own_chain(edit draft, homeless, waiting[turn + 1..]) {
-      followed.add(homeless.character)
-    }
-
+    if place_by_own_chain(edit draft, turn, in_line[at + 1..]) { placed.add(turn.character) }
     proof keymap.keeps_characters(earlier, draft.reduced)
   }
 
-  proof keymap.keeps_characters(old draft.reduced, draft.reduced)
-  waiting.retain(homeless => not followed.has(homeless.character))
-  priority.put_in_order(edit waiting, tried: tier)
+  placed
 }
 
-// Places the tier that's at the front of the queue. Returns false if the places run out.
-fn place_tier(edit draft: Draft, edit waiting: List<Homeless>, tier: Tier) -> Bool {
-  proved require is_queue(waiting, draft)
+// Returns false if the places run out.
+fn take_ordinary_turns(edit draft: Draft, turns: [Turn], later: [Turn]) -> Bool {
+  proved require are_from(draft.source, turns)
   claim draft.extends(old draft)
   claim if result {
-    is_queue(waiting, draft)
+    are_placed(draft, turns)
+  } else {
+    is_full(draft.reduced, draft.source, draft.target)
+  }
+
+  in_line = turns + later
+  for at, turn in turns {
+    invariant draft.extends(old draft) and are_placed(draft, turns[..at])
+
+    spec earlier = draft.reduced
+    if not place(edit draft, turn, in_line[at + 1..]) { return false }
+    proof keymap.keeps_characters(earlier, draft.reduced)
+  }
+
+  true
+}
+
+// Places one tier. Returns false if the places run out.
+fn place_round(edit draft: Draft, round: Round, later: [Turn]) -> Bool {
+  proved require are_from(draft.source, round.early), are_from(draft.source, round.ordinary)
+  claim draft.extends(old draft)
+  claim if result {
+    are_placed(draft, round.ordinary)
   } else {
     is_full(draft.reduced, draft.source, draft.target)
   }
 
   // Room is made for one tier at a time, so that a higher one never gives up strokes to a lower.
-  make_room(edit draft, waiting.filter(homeless => homeless.tier == tier))
-  proof keymap.keeps_characters(old draft.reduced, draft.reduced)
-  follow_dead_keys(edit draft, edit waiting, tier)
+  make_room(edit draft, round.first_turns())
+  placed = take_early_turns(edit draft, round, later)
+  remaining = round.ordinary.filter(turn => not placed.has(turn.character))
 
-  spec started = draft.reduced
-  count = waiting.count(homeless => homeless.tier == tier)
-  for turn in 0..count {
-    invariant draft.extends(old draft) and draft.reduced.includes(started)
-
-    // Those that have had their turn can be typed, so they can leave the queue.
-    invariant every placed in waiting[..turn] { draft.reduced.has_character(placed.character) }
-
-    spec earlier = draft.reduced
-    if not place(edit draft, waiting[turn], waiting[turn + 1..]) { return false }
-    proof keymap.keeps_characters(earlier, draft.reduced)
-  }
-
-  waiting.remove_range(0, count)
-  true
+  spec earlier = draft.reduced
+  had_room = take_ordinary_turns(edit draft, remaining, later)
+  proof keymap.keeps_characters(earlier, draft.reduced)
+  had_room
 }
 
 // `listed` has the required characters and then the preferred ones.
@@ -215,13 +217,18 @@ pub fn relocate(edit draft: Draft, listed: [Char]) {
   claim is_full(draft.reduced, draft.source, draft.target)
     or loses_nothing(draft.reduced, draft.source)
 
-  var waiting = priority.queue(draft, listed)
-  while waiting.first()?.tier is some(tier) {
-    invariant draft.extends(old draft) and is_queue(waiting, draft)
+  rounds = priority.rounds(draft, listed)
+  for at, round in rounds {
+    invariant draft.extends(old draft)
+    invariant every done in rounds[..at] { are_placed(draft, done.ordinary) }
 
-    if not place_tier(edit draft, edit waiting, tier) { break }
+    spec earlier = draft.reduced
+    later = rounds[at + 1..].flat_map(next => next.first_turns())
+    if not place_round(edit draft, round, later) { break }
+    proof keymap.keeps_characters(earlier, draft.reduced)
   }
 
+  proof keymap.keeps_characters(old draft.reduced, draft.reduced)
   spec unrestored = draft.reduced
   restore_chains(edit draft)
   proof keymap.keeps_characters(unrestored, draft.reduced)
