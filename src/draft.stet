@@ -208,10 +208,10 @@ pub fn Draft.new(source: Keymap, target: Target) -> Draft {
   claim identical(result.source, source) and identical(result.target, target)
   claim every stroke: Stroke { result.is_free(stroke) == is_vacant(source, target, stroke) }
 
-  kept = fitting_keys(source, target)
+  var reduced = fitting_keys(source, target)
+  spec kept = reduced
   proof keymap.keeps_symbols(kept, source)
   prove every stroke, _ in kept.keys { not target.is_compose(stroke) }
-  var reduced = copy kept
   for chain, character in source.chains {
     invariant every _, made in reduced.chains { source.has_character(made) }
     invariant identical(reduced.keys, kept.keys) and stays_within(reduced, target)
@@ -219,7 +219,7 @@ pub fn Draft.new(source: Keymap, target: Target) -> Draft {
       if not _rest.has(done) and chain_fits(target, kept, done) { reduced.chains.get(done) == made }
     }
 
-    if chain_fits(target, kept, chain) { reduced.add_chain(chain, character) }
+    if chain_fits(target, reduced, chain) { reduced.add_chain(chain, character) }
   }
 
   Draft { source, target, free_strokes: find_free_strokes(reduced, source, target), reduced }
