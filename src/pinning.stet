@@ -117,7 +117,7 @@ fn keep_in_order(pins: Pins, strokes: [Stroke], edit kept: Pins, has_room: fn(Pi
 fn all_but(pins: Pins, left_out: Stroke) -> Pins { pins.filter((stroke, _) => stroke != left_out) }
 
 // Says whether every required character gets a place, if these pins go first.
-pub fn has_room_without_compose(layout: Layout, target: Target, pins: Pins) -> Bool {
+fn has_room_without_compose(layout: Layout, target: Target, pins: Pins) -> Bool {
   claim result or any character in layout.required {
     not first_attempt(layout, target, pins).can_type(character)
   }

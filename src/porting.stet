@@ -107,7 +107,7 @@ pub fn reduce(layout: Layout, target: Target) -> Keymap {
     }
   }
 
-  // No pin gives way, unless an attempt with them all leaves out a required character.
+  // No pin gives way, unless the first attempt with them all leaves out a required character.
   claim if succeeds and not honors_all_it_can(result, layout.keymap, target, layout.pins) {
     first = first_attempt(layout, target, layout.pins)
     any character in layout.required { not first.can_type(character) }
@@ -293,12 +293,12 @@ pub fn compose_key_only_adds(layout: Layout, target: Target) -> ProofOnly<Bool> 
   prove identical(bare_target.without_compose(), bare_target)
 
   without = reduce(layout, bare_target) catch _ { return proof_only(true) }
-  prove pinning.has_room_without_compose(layout, bare_target, chosen_pins(layout, bare_target))
-  prove identical(chosen_pins(layout, target), chosen_pins(layout, bare_target))
-  spec arranged = best_arrangement(layout, bare_target, chosen_pins(layout, target))
-  prove identical(arranged, best_arrangement(layout, target, chosen_pins(layout, target)))
+  spec pins = chosen_pins(layout, bare_target)
+  spec arranged = best_arrangement(layout, bare_target, pins)
   prove arranged.shortage is none
   prove any character: Char { arranged.keymap.can_type(character) }
+  prove identical(chosen_pins(layout, target), pins)
+  prove identical(best_arrangement(layout, target, pins), arranged)
   prove every stroke, _ in layout.keymap.keys { not is_stranded(layout.keymap, target, stroke) }
   reduced = reduce(layout, target)
   proof_only(compose.only_adds(reduced, without, target))
