@@ -24,13 +24,11 @@ They all hold for a layout with its pins and its compose key. In 1, 3 and 17, wh
 
 ## Other rules
 ### Input
-- The program reads only its own formats, and knows the recovery screen only from the target file. XKB, KLC or CLDR layouts have to be converted first.
 - Hidden files and subfolders of the layouts folder aren't read. A source layout that's a link out of that folder, or into the output folder, is a mistake.
 - A line of an input file ends at LF, CR LF or CR.
 - A character is one code point. A key that types a whole string is a mistake in the layout.
 - Letters and digits are those of any script: Unicode's categories L and Nd.
 - A stroke or a chain with two results in one file is a mistake, and so is a chain that begins another once inheritance is resolved, even if neither can be typed. The run stops at the first mistake.
-- An ancestor that two parents share counts as the earlier parent's, so the later one can't bring back a line that the earlier overrode.
 - Required and preferred lists are inherited and can't be shortened. A layout's own entries come before its ancestors', and a later parent's before an earlier one's.
 - A pin's plain stroke may be written as `e` or as `plain+e`.
 
@@ -51,5 +49,4 @@ They all hold for a layout with its pins and its compose key. In 1, 3 and 17, wh
 - changes.txt gives a character's compose sequence if that's now its easiest, even if it has another place, unless its own chain came back.
 - A rescued character whose compose sequence is the very strokes that typed it in the source is counted as "only by compose", but those strokes get no line.
 - A lost character is listed once, with its easiest old sequence.
-- The output folder holds only the latest run: earlier results that it didn't write are removed. A layout or changes.txt there that lacks the program's first-line comment stops the run.
 - changes.txt is removed first and written last, so an output folder without it is incomplete. Running again mends it.

@@ -1,22 +1,41 @@
 # fewer-layers
 
-Ports keyboard layouts with many modifier layers and chained dead keys to a simpler input system, such as a recovery screen's. It resolves inheritance, keeps every sequence that fits, and finds new places for the other characters.
+fewer-layers is a command that makes full keyboard layouts work on a simpler input system, such as a recovery screen's. A full layout may have many modifier layers, and chains of dead keys, which wait for more keys to make an accented letter. The command keeps every key sequence that fits the simpler system, finds new places for the other characters, and lists what changed and what was lost.
+
+Plain and shifted letters and digits never move. If a layout requires a character that can't be typed afterward, that layout is refused.
+
+## Porting layouts
+Build the program and port the example, from the top of this project:
 
     stet build
     tmp/main example/recovery.target example/layouts tmp/reduced
 
-The arguments are a target file, a folder of `NAME.layout` files, and an output folder. That gets a reduced `NAME.layout` for each layout, and a `changes.txt` ([the example's](example/changes.txt)) with lines like these:
+The first argument is a file that describes the simpler system, which is called the [target](#the-target). The second is a folder of source [layouts](#a-layout), each named `NAME.layout`, and the third is the output folder. The program reads only its own formats, so XKB, KLC or CLDR layouts have to be converted first.
 
-    changed  dead:caron  level5+equal    -> altgr+v
-    changed  č           level5+equal c  -> altgr+v c
-    dropped  dead:hook   level5+h
-    lost     ☃           level5+s
+It prints a summary of each layout:
 
-A chain gets a line for each way of typing it that stopped working. But if the source can type it in more than 100 ways, it gets one line at most, which counts as one sequence in the summary:
+    de: 19 sequences changed, 0 characters lost
+    us: 0 sequences changed, 0 characters lost
 
-    changed  ä  b|fn+b b|fn+b b|fn+b b|fn+b b|fn+b b|fn+b b|fn+b a  -> b b b b b b b a
+The output folder now has the reduced layouts, de.layout and us.layout, and a list of changes called [changes.txt](example/changes.txt). These are four of its lines:
 
-For each symbol in turn, that gives all of its strokes in the source, sorted as text and joined by `|`. The line is there if at least one of those ways no longer types the character, and the character isn't lost. Some of the ways that it covers may still work.
+    changed  <           iso                       -> altgr+comma
+    changed  dead:caron  level5+equal              -> altgr+v
+    changed  ø           level5+semicolon          -> altgr+o
+    changed  č           level5+equal c            -> altgr+v c
+
+A *stroke* is one press of a key with its modifiers, such as `altgr+v`, and a *sequence* is one or more strokes. This target has no `level5` modifier, so the dead key for the caron moved to `altgr+v`, and `č` is now typed by that stroke and then `c`.
+
+| First word | Meaning |
+|-|-|
+| `changed` | The old sequence no longer gives this character or dead key, and the one after the arrow does. |
+| `dropped` | This dead key is no longer on any key. |
+| `lost` | This character can no longer be typed. |
+| `skipped` | A [pin](#pins) for this character wasn't honored. |
+
+If you can't do without a lost character, put it on a `require` or `prefer` line of its layout and run the command again.
+
+The output folder holds only the latest run, so earlier results that this run didn't write are removed. A layout or changes.txt there that lacks the program's first-line comment stops the run.
 
 | Exit code | Meaning |
 |-|-|
@@ -27,6 +46,8 @@ For each symbol in turn, that gives all of its strokes in the source, sorted as 
 | 101 | The program met a bug of its own, or wrote the folder but couldn't print its summary. |
 
 ## The target
+A target file says all that the program knows about the simpler system:
+
     layers plain shift altgr
     strokes 2
     row q w e r t y
@@ -35,20 +56,29 @@ For each symbol in turn, that gives all of its strokes in the source, sorted as 
 `layers` has the modifier combinations that the system knows, easiest first, and includes `plain` and `shift`. `strokes` is its longest sequence, so 1 means no dead keys and 2 means no chains of them. Each `row` names keys from left to right. It may also have [a compose key](#a-compose-key).
 
 ## A layout
+A layout file, such as [the German one](example/layouts/de.layout), is made of these kinds of line:
+
 | Line | Meaning |
 |-|-|
-| `inherit latin accents` | Start from these layouts in the same folder. A later one overrides an earlier, except with what it has from an ancestor that they share. This file overrides them all. |
+| `inherit latin accents` | [Start from](#inheritance) these layouts in the same folder. |
 | `partial` | This file is only for inheriting, and isn't ported. |
-| `layers plain shift altgr+shift` | The columns of the `key` lines below. At first they're `plain shift`. |
-| `key e e E dead:acute` | A key's name, and what it does on each layer. `--` leaves a layer as it's inherited, and `none` empties it. |
-| `chain dead:acute e -> é` | A dead key, the symbols that follow it, and the result. `-> none` removes an inherited chain. |
+| `layers plain shift altgr+shift` | These are the columns of the `key` lines below. At first they're `plain shift`. |
+| `key e e E dead:acute` | Give a key's name, and what it does on each layer. `--` leaves a layer as it's inherited, and `none` empties it. |
+| `chain dead:acute e -> é` | Give a dead key, the characters or dead keys that follow it, and the result. `-> none` removes an inherited chain. |
 | `compose s s -> ß` | Choose a sequence for the target's [compose key](#a-compose-key). `-> none` removes an inherited one. |
 | `pin altgr+e -> ę` | [Pin](#pins) a character to a stroke of the reduced layout. `-> none` removes an inherited pin. |
 | `require a..z ä €` | Refuse the layout unless these can be typed. |
 | `prefer « »` | Place these next after the required ones. A range may be as wide as you like, since only what the layout types counts. |
-| `# …` | A comment, which takes a whole line. |
+| `# …` | This is a comment, which takes a whole line. |
 
 Write a character as itself, as `U+00E9`, or as `space`. You choose the names of keys, modifiers and dead keys, from `a`-`z`, `0`-`9` and `_`. A reduced layout has only `layers`, `key` and `chain` lines.
+
+Characters and dead keys are both called *symbols*. A chain with a symbol that's on no key is ignored, so that layouts can share a table of accents. A required list is the guard against a misspelled one.
+
+### Inheritance
+A file's own lines override all that it inherits, and a later parent overrides an earlier one. But an ancestor that several parents share counts only for the first of them, so a later parent overrides nothing with a line that it has from that ancestor.
+
+For example, say that `p` and `r` both inherit a stroke from `base`, and `q` has its own line for that stroke. With `inherit q r`, `r` wins, and the stroke does what `base` says. With `inherit p q r`, `q` wins, because `base` was already counted for `p`.
 
 ## Where characters go
 Plain and shifted letters and digits never move, so one that's on a key that the target lacks refuses the layout, unless it's a spare. It's a spare if the source has the same character, plain or shifted, on a key that the target has, as with a keypad's digits. A copy on another layer, from a chain or in the other case doesn't count. A spare is dropped, and listed as `changed  1  kp1  -> 1`.
@@ -86,7 +116,7 @@ For such a layout, all the pins stay if together they leave room. If they don't,
 
 If two or more have to go, they're taken in order as above, several at once where there's room for them together. So more may give way than had to. If no room is found that way, the layout is refused as it would be with no pins, though some choice of pins might have left room. Rule 18 in [NOTES.md](NOTES.md) gives the reason, and a last resort that's tried first.
 
-changes.txt lists a written layout's skipped pins after its other lines, in that same order, and the summary ends with their count if there are any. An honored pin gets no line of its own.
+changes.txt lists a written layout's skipped pins after its other lines, in that same order, and the summary ends with their count if there are any. An honored pin gets no line of its own. If a layout has `ę` on `fn+e` and pins it to both `altgr+e` and `meta+e`, a target with AltGr alone gives this:
 
     pl: 1 sequence changed, 0 characters lost, 1 pin skipped
     changed  ę  fn+e    -> altgr+e
@@ -117,7 +147,16 @@ If a required character isn't rescued, the layout is refused because "the compos
 
 The reduced layout has `dead:compose` on the key, and a `chain` line for each sequence. If the source has that dead key on a stroke, the name is the first that it lacks of `dead:compose2`, `dead:compose3` and so on. A layout that uses no compose sequence gets no such key. Each summary counts the rescued characters, as "only by compose".
 
+## Chains with many ways
+In changes.txt, a chain gets a line for each way of typing it that stopped working. But if the source can type it in more than 100 ways, it gets one line at most, which counts as one sequence in the summary:
+
+    changed  ä  b|fn+b b|fn+b b|fn+b b|fn+b b|fn+b b|fn+b b|fn+b a  -> b b b b b b b a
+
+For each symbol in turn, that gives all of its strokes in the source, sorted as text and joined by `|`. The line is there if at least one of those ways no longer types the character, and the character isn't lost. Some of the ways that it covers may still work.
+
 ## What's proved and what's tested
+What's proved holds for every input, and `stet prove` checks it. What's tested has been tried on examples or on randomly drawn layouts, by `stet test --scripts`. A *model* is a slow, plain version of a rule that tests compare the program with.
+
 The proofs are about the layouts and lists that the program works out. Reading the files, handing them to the proved code, and writing its answers out correctly are only tested. So is writing no file for a refused layout.
 
 Below, the *first attempt* is how the characters are placed before any search for room, and before a compose key is added.
@@ -140,7 +179,7 @@ That it types at least one character, and every required one, is checked on ever
 - Those for which "the compose key has no room" are exactly the required ones that the first attempt, with no pins, left out and that key didn't rescue. Every compose sequence went to a character with no other place.
 - If "it would type nothing", no other reason applies, and no character could be typed even after relocation.
 
-That no other arrangement would have held them, when no place is left, is only tested. The tests use small layouts, with `strokes` from 1 to 4. If the search gave up, there may be such an arrangement. That can only happen if `strokes` is 3 or more.
+That no other arrangement would have held the characters, when no place is left, is only tested. The tests use small layouts, with `strokes` from 1 to 4. If the search gave up, there may be such an arrangement. That can only happen if `strokes` is 3 or more.
 
 **A compose key.** All of the above holds with one. It's also proved that:
 - A layout that's written without it is written with it, unless a check below stops the run. Each sequence that it had types the same, and only compose sequences are new.
@@ -184,4 +223,13 @@ Which of those are preferred, the order of both lists, and which uses of `inheri
 
 **Checked as it runs.** The program would stop with exit code 101, before writing anything, if it missed an inherited line, chose a chain that can't be brought back, or miscounted the free places or the compose sequences. It isn't proved that these never happen.
 
-**Also only tested:** priority and resemblance, links between the folders, and runs that overlap or crash. Drawn layouts check that an unlisted character that had a stroke is never lost to one of its group that had none. One test runs the command on drawn layouts, and tries each line of changes.txt on the layout file beside it.
+**The rest.** Priority and resemblance are only tested, and so are links between the folders, and runs that overlap or crash. Drawn layouts check that an unlisted character that had a stroke is never lost to one of its group that had none. One test runs the command on drawn layouts, and tries each line of changes.txt on the layout file beside it.
+
+## Finding your way in the code
+Each file in src/ begins by saying what it's for. A layout goes through them in this order:
+
+1. layout_file.stet reads it, and inheritance.stet combines it with its ancestors.
+2. porting.stet ports or refuses it, and has the main claims. It asks pinning.stet which pins stay, arrangement.stet for the places, and compose.stet for a compose key. priority.stet sets the order in which characters choose.
+3. changes.stet lists what changed, and output.stet writes the folder.
+
+A module's tests are beside it. The whole command's are in src/main.tests and src/command/, and the scripts in test/ run the built program. [NOTES.md](NOTES.md) has the rules that must always hold, and smaller ones that this page leaves out.
