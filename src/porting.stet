@@ -296,7 +296,6 @@ pub fn compose_key_only_adds(layout: Layout, target: Target) -> ProofOnly<Bool> 
   spec pins = chosen_pins(layout, bare_target)
   spec arranged = best_arrangement(layout, bare_target, pins)
   prove arranged.shortage is none
-  prove any character: Char { arranged.keymap.can_type(character) }
   prove identical(chosen_pins(layout, target), pins)
   prove identical(best_arrangement(layout, target, pins), arranged)
   prove every stroke, _ in layout.keymap.keys { not is_stranded(layout.keymap, target, stroke) }

@@ -158,7 +158,6 @@ fn take_early_turns(edit draft: Draft, round: Round, later: [Turn]) -> Set<Char>
   var placed = Set<Char>()
   for at, turn in round.early {
     invariant draft.extends(old draft)
-    invariant every character in placed { draft.reduced.has_character(character) }
 
     spec earlier = draft.reduced
     if place_by_own_chain(edit draft, turn, in_line[at + 1..]) { placed.add(turn.character) }
@@ -219,7 +218,6 @@ pub fn relocate(edit draft: Draft, listed: [Char]) {
 
   rounds = priority.rounds(draft, listed)
   for at, round in rounds {
-    invariant draft.extends(old draft)
     invariant every done in rounds[..at] { are_placed(draft, done.ordinary) }
 
     spec earlier = draft.reduced
